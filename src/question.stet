@@ -1,0 +1,41 @@
+// The numbers that a player may think of, and the questions that are asked about them.
+
+pub const highest = 1_000_000
+
+pub type Number = Int where 1 <= it <= highest
+
+// Both ends are included.
+pub data Range { first: Number, last: Number } where first <= last
+
+pub fn Range.has(self, number: Int) -> Bool { @first <= number <= @last }
+
+pub fn Range.size(self) -> Int { @last - @first + 1 }
+
+// "Is your number in one of these ranges?"
+pub data Question { ranges: List<Range> }
+
+// The truthful answer for someone who is thinking of this number.
+pub fn Question.has(self, number: Int) -> Bool { @ranges.any(range => range.has(number)) }
+
+// Returns the last number before the next edge of a range, so that all of the numbers from `first`
+// to there can be treated as one.
+pub fn Question.alike_until(self, first: Number) -> Number {
+  claim first <= result
+  claim every number in first..=result { @has(number) == @has(first) }
+
+  var last: Number = highest
+  for at, range in @ranges {
+    invariant first <= last
+    invariant every seen in @ranges[..at] {
+      seen.last < first or last < seen.first or (seen.first <= first and last <= seen.last)
+    }
+
+    if first < range.first {
+      last = min(last, range.first - 1)
+    } else if first <= range.last {
+      last = min(last, range.last)
+    }
+  }
+
+  last
+}

@@ -1,0 +1,36 @@
+// What the player has said, and what that means for one number at a time.
+import ./question { Question }
+
+pub data Answer { question: Question, is_yes: Bool }
+
+// Whether this answer was a lie, if the player is thinking of the number.
+pub fn Answer.contradicts(self, number: Int) -> Bool {
+  claim result
+    == if @is_yes {
+      every range in @question.ranges { number < range.first or number > range.last }
+    } else {
+      any range in @question.ranges { range.first <= number <= range.last }
+    }
+
+  @question.has(number) != @is_yes
+}
+
+// How many lies a player who is thinking of the number has told.
+pub spec fn lies_about(transcript: [Answer], number: Int) -> Int {
+  transcript.count(answer => answer.contradicts(number))
+}
+
+// Returns the positions of the answers that are false of the number, in order.
+pub fn false_answers(transcript: [Answer], number: Int) -> List<Int> {
+  claim every at in result { 0 <= at < transcript.size }
+  claim every at, answer in transcript { result.has(at) == answer.contradicts(number) }
+  claim every i in 1..result.size { result[i - 1] < result[i] }
+  claim result.size == lies_about(transcript, number)
+
+  var positions = List<Int>()
+  for at, answer in transcript {
+    if answer.contradicts(number) { positions.push(at) }
+  }
+
+  positions
+}
