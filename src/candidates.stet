@@ -1,0 +1,125 @@
+// The numbers that the player may still be thinking of, kept as ranges.
+import ./question { Range, highest }
+import ./transcript { Answer, lies_about }
+
+pub const max_lies = 3
+
+pub type Lies = Int where 0 <= it <= max_lies
+
+// Neighboring numbers that each contradict the same number of answers.
+pub data Run { range: Range, lies: Lies }
+
+pub type Candidates { pub readonly transcript: List<Answer>, pub readonly runs: List<Run> }
+  // The runs agree with checking every number against the transcript.
+  claim every run in @runs { is_counted(run, @transcript) }
+  claim every number in 1..=highest {
+    if lies_about(@transcript, number) <= 3 { covers(@runs, number) }
+  }
+  claim is_in_order(@runs)
+
+spec fn is_counted(run: Run, transcript: [Answer]) -> Bool {
+  every number in run.range.first..=run.range.last { lies_about(transcript, number) == run.lies }
+}
+
+pub spec fn covers(runs: [Run], number: Int) -> Bool {
+  any run in runs { run.range.first <= number <= run.range.last }
+}
+
+spec fn is_in_order(runs: [Run]) -> Bool {
+  every j in 0..runs.size {
+    every i in 0..j { runs[i].range.last < runs[j].range.first }
+  }
+}
+
+pub fn Candidates.new() -> Candidates {
+  claim result.transcript.is_empty()
+
+  everything = Run { range: Range { first: 1, last: highest }, lies: 0 }
+  runs: List<Run> = [everything]
+  Candidates { transcript: [], runs }
+}
+
+// Counts a lie against each number that the answer contradicts, and drops those with too many.
+pub fn Candidates.record(edit self, take answer: Answer) {
+  claim @transcript == old @transcript + [old answer]
+  claim terminates
+
+  spec before = @transcript
+  spec after = @transcript + [answer]
+  prove every number in 1..=highest {
+    lies_about(after, number) == lies_about(before, number) + Int(answer.contradicts(number))
+  }
+
+  var runs = List<Run>()
+  runs.reserve(@runs.size + 2 * answer.question.ranges.size)
+  for at, run in @runs {
+    invariant is_in_order(runs)
+    invariant every kept in runs { is_counted(kept, after) }
+    invariant every kept in runs { at > 0 and kept.range.last <= @runs[at - 1].range.last }
+    invariant every number in 1..=highest {
+      if covers(@runs[..at], number) and lies_about(after, number) <= 3 { covers(runs, number) }
+    }
+
+    var first = Int(run.range.first)
+    while first <= run.range.last {
+      decreases run.range.last + 1 - first
+      invariant run.range.first <= first <= run.range.last + 1
+      invariant is_in_order(runs)
+      invariant every kept in runs { is_counted(kept, after) and kept.range.last < first }
+      invariant every number in 1..=highest {
+        if (covers(@runs[..at], number) or run.range.first <= number < first)
+            and lies_about(after, number) <= 3 {
+          covers(runs, number)
+        }
+      }
+
+      last = min(run.range.last, answer.question.alike_until(first))
+      lies = run.lies + Int(answer.contradicts(first))
+      prove every number in first..=last { lies_about(after, number) == lies }
+      if lies <= max_lies {
+        add_run(edit runs, Run { range: Range { first, last }, lies }, proof_only(after))
+      }
+
+      first = last + 1
+    }
+  }
+
+  @runs = runs
+  @transcript.push(answer)
+}
+
+// Adds a run at the end, or lengthens the last one if nothing sets them apart.
+fn add_run(edit runs: List<Run>, run: Run, transcript: ProofOnly<List<Answer>>) {
+  proved require is_in_order(runs) and is_counted(run, transcript)
+  proved require every kept in runs {
+    is_counted(kept, transcript) and kept.range.last < run.range.first
+  }
+
+  claim is_in_order(runs)
+  claim every kept in runs {
+    is_counted(kept, transcript) and kept.range.last <= run.range.last
+  }
+
+  claim every number in 1..=highest {
+    if covers(old runs, number) or run.range.has(number) { covers(runs, number) }
+  }
+
+  if edit runs.last() is some(previous)
+      and previous.lies == run.lies
+      and previous.range.last + 1 == run.range.first {
+    previous.range.last = run.range.last
+  } else {
+    runs.push(run)
+  }
+}
+
+// Returns the only number that's left, or none if there isn't exactly one.
+pub fn Candidates.sole_survivor(self) -> Int? {
+  // Whoever has lied at most three times is thinking of the result.
+  claim if result is some(named) {
+    every number in 1..=highest { (lies_about(@transcript, number) <= 3) == (number == named) }
+  }
+
+  [run] = @runs else return none
+  if run.range.size() == 1 { run.range.first } else { none }
+}

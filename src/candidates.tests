@@ -1,0 +1,54 @@
+import ./question { Question }
+
+fn range(first: Int, last: Int) -> Range { Range { first, last } }
+
+fn reply(is_yes: Bool, first: Int, last: Int) -> Answer {
+  Answer { question: Question { ranges: [range(first, last)] }, is_yes }
+}
+
+fn runs_of(candidates: Candidates) -> List<(Int, Int, Int)> {
+  candidates.runs.map(run => (Int(run.range.first), Int(run.range.last), Int(run.lies)))
+}
+
+test "a number survives three contradictions, but not four" {
+  var candidates = Candidates.new()
+  for _ in 0..3 { candidates.record(reply(true, 7, 7)) }
+  expect runs_of(candidates) == [(1, 6, 3), (7, 7, 0), (8, highest, 3)]
+  expect candidates.sole_survivor() is none
+
+  candidates.record(reply(true, 7, 7))
+  expect runs_of(candidates) == [(7, 7, 0)]
+  expect candidates.sole_survivor() == 7
+}
+
+test "neighbors are joined when their counts come level" {
+  var candidates = Candidates.new()
+  candidates.record(reply(true, 100, 200))
+  candidates.record(reply(false, 100, 200))
+  expect runs_of(candidates) == [(1, highest, 1)]
+}
+
+test "one run of two numbers has no sole survivor" {
+  var candidates = Candidates.new()
+  for _ in 0..4 { candidates.record(reply(true, highest - 1, highest)) }
+  expect runs_of(candidates) == [(highest - 1, highest, 0)]
+  expect candidates.sole_survivor() is none
+}
+
+type Edge = Int where 1 <= it <= 12
+
+// The ranges may overlap or be out of order, which the sphinx's own never are.
+test "the runs agree with a count for each number" (replies: List<(List<(Edge, Edge)>, Bool)>) {
+  var candidates = Candidates.new(), counts = [0; 14]
+  for (edges, is_yes) in replies {
+    ranges = edges.map(((a, b)) => range(min(a, b), max(a, b)))
+    candidates.record(Answer { question: Question { ranges }, is_yes })
+    for number in 1..14 {
+      is_inside = edges.any(((a, b)) => a <= number <= b or b <= number <= a)
+      if is_inside != is_yes { counts[number] += 1 }
+
+      found = candidates.runs.filter(run => run.range.has(number)).map(run => Int(run.lies))
+      expect found == [counts[number]].filter(count => count <= 3)
+    }
+  }
+}
