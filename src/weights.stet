@@ -1,0 +1,51 @@
+// Berlekamp's volume weighting, which decides how many of the survivors to ask about.
+//
+// A survivor's weight is the number of ways that its remaining lies could fall among the remaining
+// questions. Each way is a different string of answers, so q questions can only settle a total
+// weight of 2^q. The weights after a yes and after a no add up to the weight before the question,
+// so the best that a question can do is to halve it.
+import ./candidates { max_lies }
+
+// A million numbers weigh more than 2^32 with 32 questions to go, so no strategy needs fewer.
+pub const max_questions = 33
+
+pub type QuestionsLeft = Int where 1 <= it <= max_questions
+
+// Item i is a number of survivors that contradict i answers.
+pub type Census = [Int; max_lies + 1]
+
+// choose[n][k] is the number of ways to pick k of n questions.
+const choose = pascals_triangle()
+
+fn pascals_triangle() -> [[Int; max_lies + 1]; max_questions + 1] {
+  var rows = [[1, 0, 0, 0]; max_questions + 1]
+  for n in 1..=max_questions {
+    for k in 1..=max_lies { rows[n][k] = rows[n - 1][k - 1] + rows[n - 1][k] }
+  }
+
+  rows
+}
+
+// Returns how many of each kind of survivor the next question should include.
+//
+// It settles the heaviest kind first, and lets each lighter kind make up for what's uneven so far.
+// That isn't the best split of every census, but it is of every one that a game can reach. The
+// tests go through all of those.
+pub fn even_share(census: Census, questions_left: QuestionsLeft) -> Census {
+  require census.all(count => count >= 0)
+  claim every lies in 0..=max_lies { 0 <= result[lies] <= census[lies] }
+
+  var share = [0; max_lies + 1]
+  var tilt = 0  // This is the weight after a yes, less the weight after a no.
+  for lies, count in census {
+    // A survivor weighs this much more after an answer that it agrees with than after the other.
+    swing = choose[questions_left - 1][max_lies - lies]
+    if swing == 0 { continue }
+
+    nearest_to_level = ((count + 1) * swing - tilt).floor_div(2 * swing)
+    share[lies] = nearest_to_level.clamp(0, count)
+    tilt += (2 * share[lies] - count) * swing
+  }
+
+  share
+}

@@ -1,0 +1,93 @@
+// Whatever the player says, the sphinx's next share depends only on the census and the number of
+// questions left. Few such states can be reached, so these tests cover every possible game.
+import arrays
+import ./question { highest }
+
+data State { census: Census, questions_left: Int }
+
+// The ways to tell at most this many lies: the next answer is either true or one of them.
+fn ways(questions: Int, lies: Int) -> Int {
+  if lies < 0 { return 0 }
+  if questions == 0 or lies == 0 { return 1 }
+  ways(questions - 1, lies) + ways(questions - 1, lies - 1)
+}
+
+fn weights_of(questions: Int) -> Census { arrays.map([3, 2, 1, 0], lies => ways(questions, lies)) }
+
+fn weigh(census: Census, weights: Census) -> Int {
+  [0, 1, 2, 3].sum(lies => census[lies] * weights[lies])
+}
+
+// The censuses after a yes and after a no.
+fn outcomes(census: Census, share: Census) -> [Census; 2] {
+  var yes = share, no = census
+  for lies in 0..4 { no[lies] -= share[lies] }
+  for lies in 1..4 {
+    yes[lies] += census[lies - 1] - share[lies - 1]
+    no[lies] += share[lies - 1]
+  }
+
+  [yes, no]
+}
+
+fn reachable_states() -> List<State> {
+  var states: List<State> = [State { census: [highest, 0, 0, 0], questions_left: 33 }], at = 0
+  while at < states.size {
+    State { census, questions_left } = states[at]
+    at += 1
+    if census.sum() <= 1 or questions_left == 0 { continue }
+    for next in outcomes(census, even_share(census, questions_left)) {
+      _ = states.push_unique(State { census: next, questions_left: questions_left - 1 })
+    }
+  }
+
+  states
+}
+
+test "every possible game is down to exactly one number within 33 questions" {
+  states = reachable_states()
+  expect states.all(state => state.census.sum() >= 1)
+  expect states.all(state => state.questions_left > 0 or state.census.sum() == 1)
+  expect states.any(state => state.questions_left == 0)
+}
+
+test "32 questions couldn't be enough" { expect highest * ways(32, 3) > 1 << 32 }
+
+test "in every possible game, no question could split the weight more evenly" {
+  for state in reachable_states() {
+    census = state.census
+    if census.sum() == 1 { continue }
+    weights = weights_of(state.questions_left - 1)
+    chosen = unevenness(census, even_share(census, state.questions_left), weights)
+
+    // The two weights have a fixed sum, so if they differ by 1, they can't be made equal.
+    if chosen > 1 { expect chosen == least_unevenness(census, weights) }
+  }
+}
+
+fn unevenness(census: Census, share: Census, weights: Census) -> Int {
+  [yes, no] = outcomes(census, share)
+  (weigh(yes, weights) - weigh(no, weights)).abs()
+}
+
+fn least_unevenness(census: Census, weights: Census) -> Int {
+  var least = Int.max_value()
+  for a in 0..=census[0] {
+    for b in 0..=census[1] {
+      for c in 0..=census[2] {
+        for d in 0..=census[3] {
+          least = min(least, unevenness(census, [a, b, c, d], weights))
+        }
+      }
+    }
+  }
+
+  least
+}
+
+test "lighter survivors make up for an odd heavy one" {
+  expect even_share([highest, 0, 0, 0], 33) == [500_000, 0, 0, 0]
+
+  // The one with no lies has a swing of 84, and the others have swings of 36, 9 and 1.
+  expect even_share([1, 1, 4, 20], 10) == [1, 0, 0, 4]
+}
