@@ -1,0 +1,110 @@
+// Divides a row of survivors in two with as few cuts as possible.
+//
+// The weights say how many survivors of each kind to ask about, but not which. That's the problem
+// of splitting a necklace between two thieves, who take alternate pieces and each want a given
+// number of beads of each color. Fewer cuts mean fewer ranges for the player to read.
+import ./candidates { Lies, max_lies }
+import ./question { Number }
+import ./weights { Census }
+
+// Consecutive survivors of one kind.
+pub data Block { size: Number, lies: Lies }
+
+// Side 0 gets the share, and side 1 gets the rest.
+type Side = Int where 0 <= it <= 1
+
+// Where a block's first survivor goes, and whether the block changes sides partway through.
+data Placement { side: Side, is_split: Bool }
+
+// One split block of each kind is enough: given two, their cuts could slide in step until one
+// reached the edge of its block. So the search only picks which block to split. It puts one of that
+// block's survivors on each side, and the rest fill whatever room is left at the end.
+type Search {
+  blocks: [Block],
+  room: [Census; 2],
+  has_split: [Bool; max_lies + 1],
+  placements: List<Placement>,
+}
+
+pub fn census_of(blocks: [Block]) -> Census {
+  var census = [0; max_lies + 1]
+  for block in blocks { census[block.lies] += block.size }
+  census
+}
+
+// Returns the number of survivors before each cut, in order. Either the odd pieces or the even ones
+// add up to the share.
+pub fn fewest_cuts(blocks: [Block], share: Census) -> List<Int> {
+  var rest = census_of(blocks)
+  for lies, count in share {
+    if not (0 <= count <= rest[lies]) { panic("a share has to be a part of the row") }
+    rest[lies] -= count
+  }
+
+  var search = Search {
+    blocks,
+    room: [share, rest],
+    has_split: [false; max_lies + 1],
+    placements: List.filled(blocks.size, Placement { side: 0, is_split: false }),
+  }
+
+  // Two cuts for each block allow any division at all.
+  for cuts in 0..=2 * blocks.size {
+    if search.place(0, 0, cuts) or search.place(0, 1, cuts) { return search.cuts() }
+  }
+
+  panic("there's always a way to cut the row")
+}
+
+// Tries to place the blocks from `at` on, with the first of them starting on the given side. If it
+// can't, it leaves the room as it was.
+fn Search.place(edit self, at: Int, side: Side, cuts_left: Int) -> Bool {
+  Block { size, lies } = @blocks.get(at) else return true
+  other = 1 - side
+
+  if @room[side][lies] >= size {
+    @room[side][lies] -= size
+    if @place_next(at, side, cuts_left) {
+      @placements[at] = Placement { side, is_split: false }
+      return true
+    }
+
+    @room[side][lies] += size
+  }
+
+  can_split = cuts_left > 0 and size > 1 and not @has_split[lies]
+  if can_split and @room[0][lies] > 0 and @room[1][lies] > 0 {
+    @room[0][lies] -= 1
+    @room[1][lies] -= 1
+    @has_split[lies] = true
+    if @place_next(at, other, cuts_left - 1) {
+      @placements[at] = Placement { side, is_split: true }
+      return true
+    }
+
+    @room[0][lies] += 1
+    @room[1][lies] += 1
+    @has_split[lies] = false
+  }
+
+  false
+}
+
+// Goes on from a block that ended on the given side, with or without a cut after it.
+inline fn Search.place_next(edit self, at: Int, side: Side, cuts_left: Int) -> Bool {
+  @place(at + 1, side, cuts_left) or (cuts_left > 0 and @place(at + 1, 1 - side, cuts_left - 1))
+}
+
+// Reads the cuts from a search that has succeeded.
+fn Search.cuts(self) -> List<Int> {
+  var cuts = List<Int>(), before = 0, last_side: Side = 0
+  for at, block in @blocks {
+    Placement { side, is_split } = @placements[at]
+    if at > 0 and side != last_side { cuts.push(before) }
+    if is_split { cuts.push(before + 1 + @room[side][block.lies]) }
+    last_side = if is_split { 1 - side } else { side }
+    before += block.size
+  }
+
+  cuts
+}
