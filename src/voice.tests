@@ -1,0 +1,40 @@
+import ./transcript { Answer }
+
+fn question_of(ends: [(Int, Int)]) -> Question {
+  Question { ranges: ends.map(((first, last)) => Range { first, last }) }
+}
+
+test "a reply may have capitals and spaces, but nothing else" {
+  expect parse_reply(each("y", " Yes ", "Y\r")) == :yes
+  expect parse_reply(each("n", "NO")) == :no
+  expect parse_reply(each("q", "quit")) == :quit
+  expect parse_reply(each("", "yn", "nope", "y y")) is none
+  expect parse_reply([0xff]) is none
+}
+
+test "one range takes one line, and several are lined up" {
+  heading = "\nQuestion 1 (1,000,000 numbers still stand)\n"
+  start = Candidates.new()
+  expect ask(question_of([(1234, 1234)]), start) == "{heading}Is your number 1,234?\n"
+  expect ask(question_of([(5, 1000)]), start) == "{heading}Is your number from 5 to 1,000?\n"
+  expect ask(question_of([(5, 90), (700, 700), (999, 1000)]), start)
+    == "{heading}Is your number any of these?\n        5 to    90\n      700\n      999 to 1,000\n"
+}
+
+test "the verdict repeats each false answer" {
+  transcript: List<Answer> = [
+    Answer { question: question_of([(1, 5000)]), is_yes: true },
+    Answer { question: question_of([(1, 9), (4321, 4321)]), is_yes: false },
+  ]
+  expect pronounce(Verdict { number: 4321, lies: [1], transcript }) == """
+
+    The sphinx opens the other eye.
+
+    Your number is 4,321.
+    You lied once, and hoped that I would not notice:
+
+      Question 2: is it from 1 to 9, or 4,321?
+      You said no.
+
+    """
+}
