@@ -1,0 +1,67 @@
+// Simulated players. Each keeps its own record of its lies, to check the sphinx's verdict against.
+import random
+import ./candidates { Run, max_lies }
+import ./question { Number, Question, highest }
+import ./weights { max_questions }
+
+pub table Tactic | habit: Str {
+  honest         | "never lies"
+  eager          | "lies at once"
+  random         | "lies at random"
+  patient        | "lies when nearly caught"
+  cunning        | "lies to save more numbers"
+  decoy          | "poses as the next number"
+}
+
+// A patient liar waits until this few numbers are left.
+const nearly_caught = 10
+
+pub type Liar {
+  tactic: Tactic,
+  pub readonly secret: Number,
+  pub readonly lies: List<Int> = [],  // These are positions in the transcript.
+  turn: Int = 0,
+  rng: random.Rng,
+}
+  claim @lies.size <= 3
+
+pub fn Liar.new(tactic: Tactic, secret: Number, rng: random.Rng) -> Liar {
+  Liar { tactic, secret, rng }
+}
+
+// Returns true for a yes.
+pub fn Liar.answer(edit self, question: Question, runs: [Run]) -> Bool {
+  // It records a lie just when it tells one.
+  claim @lies == if result == question.has(@secret) { old @lies } else { old @lies + [old @turn] }
+
+  is_lie = @lies.size < max_lies and @wants_to_lie(question, runs)
+  if is_lie { @lies.push(@turn) }
+  @turn += 1
+  question.has(@secret) != is_lie
+}
+
+fn Liar.wants_to_lie(edit self, question: Question, runs: [Run]) -> Bool {
+  truth = question.has(@secret)
+  match @tactic {
+    :honest => false
+    :eager => true
+    :random => @rng.below(max_questions - @turn) < max_lies - @lies.size
+    :patient => runs.sum(run => run.range.size()) <= nearly_caught
+    :cunning => dropped_by(not truth, question, runs) < dropped_by(truth, question, runs)
+    :decoy => question.has(@secret % highest + 1) != truth
+  }
+}
+
+// Counts the numbers that an answer would eliminate.
+fn dropped_by(is_yes: Bool, question: Question, runs: [Run]) -> Int {
+  var inside = 0, total = 0
+  for run in runs {
+    if run.lies < max_lies { continue }
+    total += run.range.size()
+    for range in question.ranges {
+      inside += max(min(range.last, run.range.last) - max(range.first, run.range.first) + 1, 0)
+    }
+  }
+
+  if is_yes { total - inside } else { inside }
+}
