@@ -1,16 +1,30 @@
-// sphinx
+// sphinx [self-play [--games N] [--liar NAME] [--seed N]]
 //
 // Finds the player's number by yes-or-no questions, in spite of up to three lies.
 import cli
 import io
 import system
 import ./game
+import ./liar { Tactic }
+import ./self_play
 import ./voice
 
 // Think of a number up to a million. The sphinx will find it, even if you lie three times.
-data Options {}
+data Options { command: Command? }
 
-Options is cli.Cli
+type Command =
+  | self_play(SelfPlay)  // watch the sphinx play against simulated liars
+
+data SelfPlay {
+  games: Games = 6000,  // how many games to play
+  liar: Tactic?,        // play against this liar only
+  seed: u64?,           // repeat the games of an earlier run
+}
+
+type Games = Int where it >= 1
+
+Options is cli.Cli { command as "COMMAND" }
+SelfPlay is cli.Cli { games as "--games N", liar as "--liar", seed as "--seed N" }
 
 type Unfinished = walked_away | input_ended
 
@@ -45,14 +59,35 @@ fn play_with_person() {
   io.write_stdout(voice.pronounce(verdict))
 }
 
-fn main() -> u8 {
-  _ = cli.read<Options>("sphinx") catch e { return cli.report(e) }
-  play_with_person() catch e {
-    return match e {
-      Unfinished(_) => io.report(1, "sphinx: the input ended before the game did")
-      io.Error(reason) => io.report(2, "sphinx: {reason}")
+// Returns whether the sphinx won every game.
+fn play_with_liars(options: SelfPlay) -> Bool {
+  seed = options.seed else u64(Random.below(1_000_000_000))
+  tactics: List<Tactic> = if options.liar is some(tactic) { [tactic] } else { Tactic.all }
+  start = Clock.monotonic()
+  outcomes = self_play.run(tactics, options.games, seed)
+  seconds = (Clock.monotonic() - start).float_seconds()
+  io.write_stdout(self_play.report(outcomes))
+  io.write_stdout("That took {seconds.to_fixed(2)} seconds, with --seed {seed}.\n")
+  self_play.total(outcomes).won == options.games
+}
+
+fn run(options: Options) -> u8 {
+  match options.command {
+    none => play_with_person()
+    some(:self_play(settings)) => if not play_with_liars(settings) {
+      return io.report(1, "sphinx: a verdict was wrong")
     }
   }
 
   0
+}
+
+fn main() -> u8 {
+  options = cli.read<Options>("sphinx") catch e { return cli.report(e) }
+  run(options) catch e {
+    match e {
+      Unfinished(_) => io.report(1, "sphinx: the input ended before the game did")
+      io.Error(reason) => io.report(2, "sphinx: {reason}")
+    }
+  }
 }

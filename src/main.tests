@@ -72,3 +72,16 @@ test "the ways that a game can stop early" with scenarios {
     expect run_command("--riddle").exit_code == 2
   })
 }
+
+test "self-play takes a count, a liar and a seed" with scenarios {
+  with_tool(() => {
+    played = run_command("self-play --games 20 --liar cunning --seed 5")
+    expect played.exit_code == 0
+    expect played.stdout.starts_with(self_play.report(self_play.run([:cunning], 20, 5)))
+    expect played.stdout.ends_with("with --seed 5.\n")
+
+    expect run_command("self-play --games 1").stdout.contains("in 1 of 1 game.")
+    expect run_command("self-play --games 0").exit_code == 2
+    expect run_command("self-play --liar nobody").exit_code == 2
+  })
+}
