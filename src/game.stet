@@ -44,7 +44,7 @@ pub fn play<E>(ask: fn(Question, Candidates) -> Bool fails E) -> Verdict {
 
 // Returns a question that splits the weight evenly, in as few ranges as that share allows. A range
 // may span numbers that have been dropped, since it no longer matters what's said about them.
-fn next_question(runs: [Run], questions_left: QuestionsLeft) -> Question {
+pub fn next_question(runs: [Run], questions_left: QuestionsLeft) -> Question {
   blocks = blocks_of(runs)
   census = necklace.census_of(blocks)
   var cuts = necklace.fewest_cuts(blocks, weights.even_share(census, questions_left))
@@ -61,7 +61,7 @@ fn next_question(runs: [Run], questions_left: QuestionsLeft) -> Question {
 }
 
 // Closes the gaps that dropped numbers have left, which joins some runs of the same kind.
-fn blocks_of(runs: [Run]) -> List<Block> {
+pub fn blocks_of(runs: [Run]) -> List<Block> {
   var blocks = List<Block>()
   blocks.reserve(runs.size)
   for run in runs {

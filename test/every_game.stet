@@ -1,0 +1,60 @@
+// Tries both answers to every question, and so covers every game that can be played.
+//
+// There are billions of games, but the sphinx's choices depend only on the turn and on the order of
+// the survivors' kinds. Games that agree on those go on alike, so one of them stands for the rest.
+import /src/candidates { Candidates, Run }
+import /src/game
+import /src/necklace
+import /src/question { Question }
+import /src/transcript { Answer }
+import /src/weights { Census }
+
+type Walk { seen: Set<List<u32>> = Set(), questions_by_ranges: [Int; 4] = [0; 4] }
+
+fn Walk.visit(edit self, candidates: Candidates) {
+  if candidates.sole_survivor() is not none { return }
+  if candidates.runs.is_empty() { panic("no number is left") }
+  asked = candidates.transcript.size
+  if asked == 33 { panic("33 questions weren't enough") }
+
+  blocks = game.blocks_of(candidates.runs)
+  var position = blocks.map(block => u32(4 * block.size + block.lies))
+  position.push(u32(asked))
+  if not @seen.add(position) { return }
+
+  question = game.next_question(candidates.runs, 33 - asked)
+  if not (1 <= question.ranges.size <= 3) { panic("a question has {question.ranges.size} ranges") }
+  @questions_by_ranges[question.ranges.size] += 1
+
+  share = weights.even_share(necklace.census_of(blocks), 33 - asked)
+  if not divide(candidates.runs, question).has(share) { panic("a question misses the even share") }
+
+  for is_yes in [true, false] {
+    var next = copy candidates
+    next.record(Answer { question, is_yes })
+    @visit(next)
+  }
+}
+
+// Counts the survivors that are inside the question, and those that are outside it.
+fn divide(runs: [Run], question: Question) -> [Census; 2] {
+  var inside = [0; 4], outside = [0; 4]
+  for run in runs {
+    overlap = question.ranges.sum(range => {
+      max(min(range.last, run.range.last) - max(range.first, run.range.first) + 1, 0)
+    })
+
+    inside[run.lies] += overlap
+    outside[run.lies] += run.range.size() - overlap
+  }
+
+  [inside, outside]
+}
+
+fn main() {
+  var walk = Walk {}
+  walk.visit(Candidates.new())
+  Console.print(
+    "{walk.seen.size} positions, with 1, 2 and 3 ranges: {walk.questions_by_ranges[1..]}"
+  )
+}
