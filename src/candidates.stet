@@ -113,6 +113,17 @@ fn add_run(edit runs: List<Run>, run: Run, transcript: ProofOnly<List<Answer>>) 
   }
 }
 
+pub fn Candidates.survivor_count(self) -> Int { @runs.sum(run => run.range.size()) }
+
+// Returns how many lies the player must have told, whatever their number is.
+pub fn Candidates.certain_lies(self) -> Int {
+  claim every number in 1..=highest { lies_about(@transcript, number) >= result }
+
+  var fewest = max_lies + 1
+  for run in @runs { fewest = min(fewest, run.lies) }
+  fewest
+}
+
 // Returns the only number that's left, or none if there isn't exactly one.
 pub fn Candidates.sole_survivor(self) -> Int? {
   // Whoever has lied at most three times is thinking of the result.

@@ -48,8 +48,9 @@ fn read_answer() -> Bool {
 
 fn play_with_person() {
   io.write_stdout(voice.greeting())
+  var banter = voice.Banter.new()
   verdict = game.play((question, candidates) => {
-    io.write_stdout(voice.ask(question, candidates))
+    io.write_stdout(banter.remark(candidates) + voice.ask(question, candidates))
     read_answer()
   }) catch Unfinished.walked_away {
     io.write_stdout(voice.farewell)

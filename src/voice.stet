@@ -33,10 +33,40 @@ pub const prompt = "> "
 pub const not_understood = "I am the one who speaks in riddles. Say y or n, or q to walk away.\n"
 pub const farewell = "\nGo, then. I have three thousand years to spare.\n"
 
+// What the sphinx knew at its last turn, so that it only remarks on what's new.
+pub type Banter { certain_lies: Int = 0, standing: Int = highest }
+
+pub fn Banter.new() -> Banter { Banter {} }
+
+// Returns a remark to make before the next question, or an empty text.
+pub fn Banter.remark(edit self, candidates: Candidates) -> Text {
+  now = Banter { certain_lies: candidates.certain_lies(), standing: candidates.survivor_count() }
+  before = replace(edit self, now)
+  if now.certain_lies > before.certain_lies { return "\n{accusation(now.certain_lies)}\n" }
+
+  passed =
+    Milestone.all.last_where(milestone => now.standing <= milestone.standing < before.standing)
+  if passed is some(milestone) { "\n{milestone.remark}\n" } else { "" }
+}
+
+table accusation(certain_lies: Int) -> Str {
+  1    => "Her tail twitches. No number fits all that you have said. You have lied to me."
+  2    => "Her claws come out a little. That is two lies, at the least."
+  else => "She smiles. Three lies are spent, traveler. Only the truth is left to you."
+}
+
+table Milestone | standing: Int | remark: Str {
+  first_blood   | 999_999       | "Somewhere in the desert, the first numbers sink into the sand."
+  thinning      | 100_000       | "Nine in ten are dust. I have not yet had to move a paw."
+  crowd         | 10_000        | "A man from Thebes got this far. He was sure of himself too."
+  village       | 1000          | "The wind is dropping. I can hear your number breathing."
+  handful       | 100           | "So few. I could greet them all by name."
+  cornered      | 10            | "She leans closer. If you have a lie left, now would be the time."
+}
+
 pub fn ask(question: Question, candidates: Candidates) -> Text {
-  standing = candidates.runs.sum(run => run.range.size())
   heading = "\nQuestion {candidates.transcript.size + 1}"
-    + " ({standing.with_commas()} numbers still stand)\n"
+    + " ({candidates.survivor_count().with_commas()} numbers still stand)\n"
   if question.ranges is [range] { return "{heading}Is your number {range_text(range)}?\n" }
 
   // The digits line up, so that they're easy to compare.
@@ -57,7 +87,7 @@ fn range_text(range: Range) -> Text {
 }
 
 pub fn pronounce(verdict: Verdict) -> Text {
-  "\nThe sphinx opens the other eye.\n\nYour number is {verdict.number.with_commas()}.\n"
+  "\nThe sphinx opens her other eye.\n\nYour number is {verdict.number.with_commas()}.\n"
     + "{judgment(verdict.lies.size)}\n{list_lies(verdict)}"
 }
 

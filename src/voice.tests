@@ -28,7 +28,7 @@ test "the verdict repeats each false answer" {
   ]
   expect pronounce(Verdict { number: 4321, lies: [1], transcript }) == """
 
-    The sphinx opens the other eye.
+    The sphinx opens her other eye.
 
     Your number is 4,321.
     You lied once, and hoped that I would not notice:
@@ -37,4 +37,14 @@ test "the verdict repeats each false answer" {
       You said no.
 
     """
+}
+
+test "she remarks once on each lie that she's sure of, and on each milestone" {
+  var candidates = Candidates.new(), banter = Banter.new()
+  remarks = [true, false, true, true, true, true].map(is_yes => {
+    candidates.record(Answer { question: question_of([(1, 500)]), is_yes })
+    banter.remark(candidates)
+  })
+
+  expect remarks == ["", "\n{accusation(1)}\n", "", "", "\n{Milestone.village.remark}\n", ""]
 }
