@@ -4,7 +4,7 @@
 import cli
 import io
 import system
-import ./game
+import ./game { Verdict }
 import ./liar { Tactic }
 import ./self_play
 import ./voice
@@ -46,6 +46,20 @@ fn read_answer() -> Bool {
   }
 }
 
+// It's easy to misread a range, and so to tell a fourth lie without knowing it.
+fn hear_appeal(verdict: Verdict) {
+  io.write_stdout(voice.invite_appeal)
+  while read_line() is some(line) and not line.trim().is_empty() {
+    if voice.parse_reply(line) == :quit { return }
+    if voice.parse_number(line) is some(number) {
+      io.write_stdout(voice.answer_appeal(verdict, number))
+      return
+    }
+
+    io.write_stdout(voice.not_a_number)
+  }
+}
+
 fn play_with_person() {
   io.write_stdout(voice.greeting())
   var banter = voice.Banter.new()
@@ -58,6 +72,7 @@ fn play_with_person() {
   }
 
   io.write_stdout(voice.pronounce(verdict))
+  hear_appeal(verdict)
 }
 
 // Returns whether the sphinx won every game.

@@ -45,9 +45,32 @@ test "a player who reads the screen is told their number and their lies" (
   with_tool(() => {
     sphinx = start_command("")
     told = play_to_verdict(sphinx, secret, lie_at.map(turn => Int(turn)))
+    sphinx.type_text("\n")
     expect sphinx.wait_for_exit(1s) == 0
     expect sphinx.stdout().contains("Your number is {secret.with_commas()}.\n")
     expect called_false(sphinx.stdout()) == told
+  })
+}
+
+test "a player who lied four times is shown all four" with scenarios {
+  with_tool(() => {
+    sphinx = start_command("")
+    told = play_to_verdict(sphinx, 271_828, [1, 9, 10, 20])
+    expect not sphinx.stdout().contains("Your number is 271,828.")
+
+    sphinx.type_text("0\n271,828\n")
+    expect sphinx.wait_for_exit(1s) == 0
+    (_, some(appeal)) = sphinx.stdout().cut_text(voice.not_a_number) else panic("0 was accepted")
+    expect appeal.contains("Then you lied 4 times") and called_false(appeal) == told
+  })
+}
+
+test "an appeal may be dropped, or may agree with the verdict" with scenarios {
+  with_tool(() => {
+    honest_about_1 = "n\n".repeat(28)
+    dropped = run_command("", input: honest_about_1 + each("", "\n1\n", "q\n1\n"))
+    expect dropped.exit_code == 0 and dropped.stdout.ends_with("{voice.invite_appeal}> ")
+    expect run_command("", input: honest_about_1 + "1\n").stdout.ends_with("That is what I said.\n")
   })
 }
 

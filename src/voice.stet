@@ -1,7 +1,8 @@
 // All that the sphinx says to a player, and the replies that it understands.
 import ./candidates { Candidates }
 import ./game { Verdict }
-import ./question { Question, Range, highest }
+import ./question { Number, Question, Range, highest }
+import ./transcript { Answer, false_answers }
 import ./weights { max_questions }
 
 pub type Reply = yes | no | quit
@@ -15,6 +16,9 @@ pub fn parse_reply(line: [u8]) -> Reply? {
     else => none
   }
 }
+
+// Commas are allowed, since the sphinx writes them.
+pub fn parse_number(line: [u8]) -> Number? { Number.of(try line.trim().replace(",", "").to_int()) }
 
 pub fn greeting() -> Text {
   """
@@ -88,7 +92,7 @@ fn range_text(range: Range) -> Text {
 
 pub fn pronounce(verdict: Verdict) -> Text {
   "\nThe sphinx opens her other eye.\n\nYour number is {verdict.number.with_commas()}.\n"
-    + "{judgment(verdict.lies.size)}\n{list_lies(verdict)}"
+    + "{judgment(verdict.lies.size)}\n{list_lies(verdict.transcript, verdict.lies)}"
 }
 
 table judgment(lies: Int) -> Str {
@@ -98,14 +102,29 @@ table judgment(lies: Int) -> Str {
   else => "You lied three times, for all the good that it did you:"
 }
 
-fn list_lies(verdict: Verdict) -> Text {
+fn list_lies(transcript: [Answer], lies: [Int]) -> Text {
   var text = ""
-  for at in verdict.lies {
-    answer = verdict.transcript[at]
+  for at in lies {
+    answer = transcript[at]
     ranges = answer.question.ranges.map(range => range_text(range)).join(", or ")
     said = if answer.is_yes { "yes" } else { "no" }
     text.add("\n  Question {at + 1}: is it {ranges}?\n  You said {said}.\n")
   }
 
   text
+}
+
+pub const invite_appeal =
+  "\nIf you say that I am wrong, tell me your number. If not, press Enter.\n"
+
+pub const not_a_number =
+  "Give me a whole number from 1 to {highest.with_commas()}, or press Enter.\n"
+
+// Any number but the one that she named takes at least four lies, and she can show which.
+pub fn answer_appeal(verdict: Verdict, number: Number) -> Text {
+  if number == verdict.number { return "\nThat is what I said.\n" }
+
+  lies = false_answers(verdict.transcript, number)
+  "\nThen you lied {lies.size} times, and the sphinx allows three:\n"
+    + "{list_lies(verdict.transcript, lies)}\nShe eats you.\n"
 }

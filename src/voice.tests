@@ -12,6 +12,11 @@ test "a reply may have capitals and spaces, but nothing else" {
   expect parse_reply([0xff]) is none
 }
 
+test "an appeal needs a number that could have been thought of" {
+  expect parse_number(each("1000000", " 1,000,000 ")) == highest
+  expect parse_number(each("0", "-1", "1000001", "1.5", ",", "99999999999999999999")) is none
+}
+
 test "one range takes one line, and several are lined up" {
   heading = "\nQuestion 1 (1,000,000 numbers still stand)\n"
   start = Candidates.new()
