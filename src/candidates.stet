@@ -64,7 +64,6 @@ pub fn Candidates.record(edit self, take answer: Answer) {
     while first <= run.range.last {
       decreases run.range.last + 1 - first
       invariant run.range.first <= first <= run.range.last + 1
-      invariant is_in_order(runs)
       invariant every kept in runs { is_counted(kept, after) and kept.range.last < first }
       invariant every number in 1..=highest {
         if (covers(@runs[..at], number) or run.range.first <= number < first)

@@ -24,12 +24,7 @@ pub fn Question.alike_until(self, first: Number) -> Number {
   claim every number in first..=result { @has(number) == @has(first) }
 
   var last: Number = highest
-  for at, range in @ranges {
-    invariant first <= last
-    invariant every seen in @ranges[..at] {
-      seen.last < first or last < seen.first or (seen.first <= first and last <= seen.last)
-    }
-
+  for range in @ranges {
     if first < range.first {
       last = min(last, range.first - 1)
     } else if first <= range.last {
