@@ -13,3 +13,15 @@
 4. The sphinx's ranges say just what I'd find by checking every number against the transcript.
 5. Each question splits the survivors' weight as evenly as any question could.
 6. I can read a question at a glance, and it means what it says.
+
+## Other rules
+- The questions are the same in every game that has the same answers. Nothing in them is random.
+- A game ends as soon as one number is left, which takes 28 questions if the player never lies.
+- A reply that isn't y, yes, n, no, q or quit, in any case, is asked for again and doesn't count.
+- The sphinx only accuses the player of a lie mid-game when it's certain, whatever their number is.
+- After the verdict the player may give their real number, and is shown the four or more answers
+  that were false of it.
+- In self-play the liars take turns, and `--games` counts the games of all of them, 6,000 by default.
+  The seed is random unless it's given, and is printed so that a run can be repeated.
+- The exit code is 0 after a verdict or a q, 1 if the input ends before the verdict or a self-play
+  verdict is wrong, and 2 for a bad command line or a failure to read or write.
