@@ -16,11 +16,11 @@
 
 ## Other rules
 - The questions are the same in every game that has the same answers. Nothing in them is random.
-- A game ends as soon as one number is left, which takes 28 questions if the player never lies.
+- A game ends as soon as one number is left, so it may take fewer than 33 questions.
 - A reply that isn't y, yes, n, no, q or quit, in any case, is asked for again and doesn't count.
 - The sphinx only accuses the player of a lie mid-game when it's certain, whatever their number is.
 - After the verdict the player may give their real number, and is shown the four or more answers
-  that were false of it.
+  that were false of it. An empty line, y, n or q ends the program instead.
 - In self-play the liars take turns, and `--games` counts the games of all of them, 6,000 by default.
   The seed is random unless it's given, and is printed so that a run can be repeated.
 - The exit code is 0 after a verdict or a q, 1 if the input ends before the verdict or a self-play

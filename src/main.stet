@@ -50,7 +50,8 @@ fn read_answer() -> Bool {
 fn hear_appeal(verdict: Verdict) {
   io.write_stdout(voice.invite_appeal)
   while read_line() is some(line) and not line.trim().is_empty() {
-    if voice.parse_reply(line) == :quit { return }
+    // A spare y or n ends it too, so that `yes | sphinx` isn't asked for a number forever.
+    if voice.parse_reply(line) is not none { return }
     if voice.parse_number(line) is some(number) {
       io.write_stdout(voice.answer_appeal(verdict, number))
       return

@@ -7,7 +7,7 @@ expect_text() {
 }
 
 # Every question leaves out the smallest survivor, so to someone thinking of 1, a no is always true.
-printf 'n\n%.0s' $(seq 33) | "$PROGRAM" > out
+yes n | timeout 10 "$PROGRAM" > out
 expect_text out 'Your number is 1.'
 expect_text out 'You never lied.'
 
