@@ -1,6 +1,5 @@
 // Whatever the player says, the sphinx's next share depends only on the census and the number of
 // questions left. Few such states can be reached, so these tests cover every possible game.
-import arrays
 import ./question { highest }
 
 data State { census: Census, questions_left: Int }
@@ -12,7 +11,9 @@ fn ways(questions: Int, lies: Int) -> Int {
   ways(questions - 1, lies) + ways(questions - 1, lies - 1)
 }
 
-fn weights_of(questions: Int) -> Census { arrays.map([3, 2, 1, 0], lies => ways(questions, lies)) }
+fn weights_of(questions: Int) -> Census {
+  [ways(questions, 3), ways(questions, 2), ways(questions, 1), ways(questions, 0)]
+}
 
 fn weigh(census: Census, weights: Census) -> Int {
   [0, 1, 2, 3].sum(lies => census[lies] * weights[lies])
