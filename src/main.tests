@@ -4,28 +4,83 @@ import ./question { Number }
 
 fn with_tool(scene: fn()) { scenarios.run(main, autostart: false, scene) }
 
-// Reads the last question on the screen as a person would, and returns the true answer.
-fn truthful_answer(screen: Str, secret: Int) -> Bool {
-  question = screen.split_text("Is your number").last() else panic("no question")
-  question.lines().any(line => {
-    ends = line.replace(",", "").replace("?", "").words().filter_map(word => word.to_int())
-    ends is [only] and only == secret or ends is [first, last] and first <= secret <= last
-  })
+// Reads the numbers on a line as a person would, as a range. Returns none if there aren't any.
+fn read_range(line: Str) -> (Int, Int)? {
+  ends = line.replace(",", "").replace("?", "").words().filter_map(word => word.to_int())
+  (try ends.first(), try ends.last())
 }
 
-// Plays until the verdict, and returns the numbers of the questions that were answered falsely.
-fn play_to_verdict(sphinx: HostProcess, secret: Int, lie_at: [Int]) -> List<Int> {
-  var told = List<Int>()
+fn last_question(screen: Str) -> List<(Int, Int)> {
+  question = screen.split_text("Is your number").last() else panic("no question")
+  question.lines().filter_map(line => read_range(line))
+}
+
+fn is_among(ranges: [(Int, Int)], number: Int) -> Bool {
+  ranges.any(((first, last)) => first <= number <= last)
+}
+
+// A question as the player read it, and what they typed.
+data Note { ranges: List<(Int, Int)>, said_yes: Bool }
+
+// Counts the numbers that contradict at most three notes. One number stands for all of those
+// between the same two edges.
+fn still_standing(notes: [Note]) -> Int {
+  var edges: List<Int> = [1, 1_000_001]
+  for note in notes {
+    for (first, last) in note.ranges { edges.extend([first, last + 1]) }
+  }
+
+  edges.sort()
+  var standing = 0
+  for at in 1..edges.size {
+    lies = notes.count(note => is_among(note.ranges, edges[at - 1]) != note.said_yes)
+    if lies <= 3 { standing += edges[at] - edges[at - 1] }
+  }
+
+  standing
+}
+
+// Says what she should list as false of a number, going by the player's own notes.
+fn false_notes(notes: [Note], number: Int) -> Text {
+  var text = ""
+  for at, note in notes {
+    if is_among(note.ranges, number) == note.said_yes { continue }
+    ranges = note.ranges.map(((first, last)) => {
+      if first == last { return first.with_commas() }
+      "from {first.with_commas()} to {last.with_commas()}"
+    })
+
+    text.add("\n  Question {at + 1}: is it {ranges.join(", or ")}?\n")
+    text.add(if note.said_yes { "  You said yes.\n" } else { "  You said no.\n" })
+  }
+
+  text
+}
+
+// `told` has the numbers of the questions that were answered falsely.
+data Played { told: List<Int>, notes: List<Note> }
+
+// Plays until the verdict, and checks each question's heading on the way.
+fn play_to_verdict(sphinx: HostProcess, secret: Int, lie_at: [Int]) -> Played {
+  var told = List<Int>(), notes = List<Note>()
   for turn in 1..=34 {
     expect becomes_true(1s, () => {
       sphinx.stdout().count("> ") == turn or sphinx.stdout().contains("Your number is")
     })
 
-    if sphinx.stdout().contains("Your number is") { return told }
+    screen = sphinx.stdout()
+    standing = still_standing(notes)
+    expect screen.contains("Your number is") == (standing == 1)
+    if standing == 1 { return Played { told, notes } }
+
+    expect screen.lines().last_where(line => line.starts_with("Question "))
+      == "Question {turn} ({standing.with_commas()} numbers still stand)"
 
     if lie_at.has(turn) { told.push(turn) }
-    is_yes = truthful_answer(sphinx.stdout(), secret) != lie_at.has(turn)
-    sphinx.type_text(if is_yes { "y\n" } else { "n\n" })
+    ranges = last_question(screen)
+    said_yes = is_among(ranges, secret) != lie_at.has(turn)
+    notes.push(Note { ranges, said_yes })
+    sphinx.type_text(if said_yes { "y\n" } else { "n\n" })
   }
 
   panic("the game didn't end")
@@ -44,24 +99,29 @@ test "a player who reads the screen is told their number and their lies" (
 ) with scenarios {
   with_tool(() => {
     sphinx = start_command("")
-    told = play_to_verdict(sphinx, secret, lie_at.map(turn => Int(turn)))
+    Played { told, notes } = play_to_verdict(sphinx, secret, lie_at.map(turn => Int(turn)))
     sphinx.type_text("\n")
     expect sphinx.wait_for_exit(1s) == 0
     expect sphinx.stdout().contains("Your number is {secret.with_commas()}.\n")
     expect called_false(sphinx.stdout()) == told
+    expect sphinx.stdout().contains(
+      ["You never lied", "You lied once", "You lied twice", "You lied three times"][told.size]
+    )
+    expect sphinx.stdout().ends_with("{false_notes(notes, secret)}{voice.invite_appeal}> ")
   })
 }
 
 test "a player who lied four times is shown all four" with scenarios {
   with_tool(() => {
     sphinx = start_command("")
-    told = play_to_verdict(sphinx, 271_828, [1, 9, 10, 20])
+    Played { told, notes } = play_to_verdict(sphinx, 271_828, [1, 9, 10, 20])
     expect not sphinx.stdout().contains("Your number is 271,828.")
 
     sphinx.type_text("0\n271,828\n")
     expect sphinx.wait_for_exit(1s) == 0
     (_, some(appeal)) = sphinx.stdout().cut_text(voice.not_a_number) else panic("0 was accepted")
     expect appeal.contains("Then you lied 4 times") and called_false(appeal) == told
+    expect appeal.ends_with("three:\n{false_notes(notes, 271_828)}\nShe eats you.\n")
   })
 }
 
