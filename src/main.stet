@@ -28,6 +28,8 @@ SelfPlay is cli.Cli { games as "--games N", liar as "--liar", seed as "--seed N"
 
 type Unfinished = walked_away | input_ended
 
+spec fn has_io_failed() -> Bool { io.write_stdout failed _ or io.read_stdin_line failed _ }
+
 fn read_line() -> List<u8>? {
   io.write_stdout(voice.prompt)
   io.read_stdin_line(system.no_limit)
@@ -35,6 +37,8 @@ fn read_line() -> List<u8>? {
 
 // Asks again until it understands, so that a typing mistake never counts as an answer.
 fn read_answer() -> Bool {
+  claim if has_io_failed() { fails io.Error }
+
   loop {
     line = read_line() else fail Unfinished.input_ended
     match voice.parse_reply(line) {
@@ -48,6 +52,8 @@ fn read_answer() -> Bool {
 
 // It's easy to misread a range, and so to tell a fourth lie without knowing it.
 fn hear_appeal(verdict: Verdict) {
+  claim if has_io_failed() { fails io.Error }
+
   io.write_stdout(voice.invite_appeal)
   while read_line() is some(line) and not line.trim().is_empty() {
     // A spare y or n ends it too, so that `yes | sphinx` isn't asked for a number forever.
@@ -62,6 +68,8 @@ fn hear_appeal(verdict: Verdict) {
 }
 
 fn play_with_person() {
+  claim if has_io_failed() { fails io.Error }
+
   io.write_stdout(voice.greeting())
   var banter = voice.Banter.new()
   verdict = game.play((question, candidates) => {
@@ -76,8 +84,8 @@ fn play_with_person() {
   hear_appeal(verdict)
 }
 
-// Returns whether the sphinx won every game.
-fn play_with_liars(options: SelfPlay) -> Bool {
+// Returns the exit code.
+fn play_with_liars(options: SelfPlay) -> u8 {
   seed = options.seed else u64(Random.below(1_000_000_000))
   tactics: List<Tactic> = if options.liar is some(tactic) { [tactic] } else { Tactic.all }
   start = Clock.monotonic()
@@ -85,23 +93,35 @@ fn play_with_liars(options: SelfPlay) -> Bool {
   seconds = (Clock.monotonic() - start).float_seconds()
   io.write_stdout(self_play.report(outcomes))
   io.write_stdout("That took {seconds.to_fixed(2)} seconds, with --seed {seed}.\n")
-  self_play.total(outcomes).won == options.games
+  if self_play.total(outcomes).won == options.games { return 0 }
+  io.report(1, "sphinx: a verdict was wrong")
 }
 
-fn run(options: Options) -> u8 {
-  match options.command {
-    none => play_with_person()
-    some(:self_play(settings)) => if not play_with_liars(settings) {
-      return io.report(1, "sphinx: a verdict was wrong")
-    }
+fn run() -> u8 {
+  // The help is written here, so that a failure to write it has the same exit code as any other.
+  options = cli.read<Options>("sphinx", prints_help: false) catch e {
+    if e.reason is not :help { return cli.report(e) }
+    for line in e.help { io.write_stdout("{line}\n") }
+    return 0
   }
 
+  if options.command is some(:self_play(settings)) { return play_with_liars(settings) }
+  play_with_person()
   0
 }
 
 fn main() -> u8 {
-  options = cli.read<Options>("sphinx") catch e { return cli.report(e) }
-  run(options) catch e {
+  claim if has_io_failed() { result == 2 }
+  claim if read_answer failed Unfinished.input_ended { result == 1 }
+
+  // No liar can beat her, so no test can reach a wrong verdict.
+  claim if io.write_stdout never failed {
+    every self_play.run(_, games, _) returned outcomes {
+      result == if self_play.total(outcomes).won == games { 0 } else { 1 }
+    }
+  }
+
+  run() catch e {
     match e {
       Unfinished(_) => io.report(1, "sphinx: the input ended before the game did")
       io.Error(reason) => io.report(2, "sphinx: {reason}")

@@ -158,6 +158,26 @@ test "the ways that a game can stop early" with scenarios {
   })
 }
 
+test "the exit code is 2 if the screen goes away, at any point in a game" with scenarios {
+  with_tool(() => {
+    (typed_before, typed_after) = each(
+      ("", "n\n"),
+      ("", "maybe\n"),
+      ("n\n", "q\n"),
+      ("n\n".repeat(27), "n\n"),
+      ("n\n".repeat(28), "2\n"),
+    )
+
+    sphinx = start_command("")
+    sphinx.type_text(typed_before)
+    expect becomes_true(1s, () => sphinx.stdout().count("> ") == typed_before.count("\n") + 1)
+    sphinx.close_output()
+    sphinx.type_text(typed_after)
+    expect sphinx.wait_for_exit(1s) == 2
+    expect sphinx.stderr() == "sphinx: \"standard output\": it's closed\n"
+  })
+}
+
 test "self-play takes a count, a liar and a seed" with scenarios {
   with_tool(() => {
     played = run_command("self-play --games 20 --liar cunning --seed 5")
