@@ -1,6 +1,8 @@
 // The numbers that the player may still be thinking of, kept as ranges.
+part proofs/candidates
+
 import ./question { Range, highest }
-import ./transcript { Answer, lies_about }
+import ./transcript { Answer, lies_about, survivors }
 
 pub const max_lies = 3
 
@@ -112,11 +114,17 @@ fn add_run(edit runs: List<Run>, run: Run, transcript: ProofOnly<List<Answer>>) 
   }
 }
 
-pub fn Candidates.survivor_count(self) -> Int { @runs.sum(run => run.range.size()) }
+pub fn Candidates.survivor_count(self) -> Int {
+  claim result == survivors(@transcript).size
+
+  proof runs_list_the_survivors(self)
+  @runs.sum(run => run.range.size())
+}
 
 // Returns how many lies the player must have told, whatever their number is.
 pub fn Candidates.certain_lies(self) -> Int {
   claim every number in 1..=highest { lies_about(@transcript, number) >= result }
+  claim result == 4 or any run in @runs { lies_about(@transcript, run.range.first) == result }
 
   var fewest = max_lies + 1
   for run in @runs { fewest = min(fewest, run.lies) }
@@ -130,6 +138,9 @@ pub fn Candidates.sole_survivor(self) -> Int? {
     every number in 1..=highest { (lies_about(@transcript, number) <= 3) == (number == named) }
   }
 
+  claim (result is not none) == (survivors(@transcript).size == 1)
+
+  proof runs_list_the_survivors(self)
   [run] = @runs else return none
   if run.range.size() == 1 { run.range.first } else { none }
 }

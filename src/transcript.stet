@@ -1,5 +1,5 @@
 // What the player has said, and what that means for one number at a time.
-import ./question { Question }
+import ./question { Question, highest }
 
 pub data Answer { question: Question, is_yes: Bool }
 
@@ -18,6 +18,12 @@ pub fn Answer.contradicts(self, number: Int) -> Bool {
 // How many lies a player who is thinking of the number has told.
 pub spec fn lies_about(transcript: [Answer], number: Int) -> Int {
   transcript.count(answer => answer.contradicts(number))
+}
+
+// The numbers that the player may still be thinking of, in order, found by checking every one.
+pub spec fn survivors(transcript: [Answer]) -> [Int] {
+  opaque
+  range_list(1, highest + 1).filter(number => lies_about(transcript, number) <= 3)
 }
 
 // Returns the positions of the answers that are false of the number, in order.
