@@ -1,9 +1,9 @@
 // One whole game, against a person or a simulated liar.
-import ./candidates { Candidates, Run }
-import ./necklace { Block }
+import ./candidates { Candidates, Run, numbers_in, runs_list_the_survivors }
+import ./necklace { Block, size_of }
 import ./question { Number, Question, Range, highest }
 import ./transcript { Answer, false_answers, lies_about }
-import ./weights { QuestionsLeft, max_questions }
+import ./weights { max_questions }
 
 // `lies` has positions in the transcript.
 pub data Verdict { number: Int, lies: List<Int>, transcript: List<Answer> }
@@ -29,8 +29,8 @@ pub fn play<E>(ask: fn(Question, Candidates) -> Bool fails E) -> Verdict {
   }
 
   var candidates = Candidates.new()
-  for asked in 0..max_questions {
-    question = next_question(candidates.runs, max_questions - asked)
+  for _ in 0..max_questions {
+    question = next_question(candidates)
     is_yes = ask(question, candidates)
     candidates.record(Answer { question, is_yes })
     if candidates.sole_survivor() is some(number) {
@@ -44,7 +44,10 @@ pub fn play<E>(ask: fn(Question, Candidates) -> Bool fails E) -> Verdict {
 
 // Returns a question that splits the weight evenly, in as few ranges as that share allows. A range
 // may span numbers that have been dropped, since it no longer matters what's said about them.
-pub fn next_question(runs: [Run], questions_left: QuestionsLeft) -> Question {
+pub fn next_question(candidates: Candidates) -> Question {
+  proof runs_list_the_survivors(candidates)
+  runs = candidates.runs
+  questions_left = max_questions - candidates.transcript.size
   blocks = blocks_of(runs)
   census = necklace.census_of(blocks)
   var cuts = necklace.fewest_cuts(blocks, weights.even_share(census, questions_left))
@@ -62,9 +65,13 @@ pub fn next_question(runs: [Run], questions_left: QuestionsLeft) -> Question {
 
 // Closes the gaps that dropped numbers have left, which joins some runs of the same kind.
 pub fn blocks_of(runs: [Run]) -> List<Block> {
+  claim size_of(result) == numbers_in(runs).size
+
   var blocks = List<Block>()
   blocks.reserve(runs.size)
-  for run in runs {
+  for at, run in runs {
+    invariant size_of(blocks) == numbers_in(runs[..at]).size
+
     if edit blocks.last() is some(previous) and previous.lies == run.lies {
       previous.size += run.range.size()
     } else {

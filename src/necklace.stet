@@ -3,8 +3,10 @@
 // The weights say how many survivors of each kind to ask about, but not which. That's the problem
 // of splitting a necklace between two thieves, who take alternate pieces and each want a given
 // number of beads of each color. Fewer cuts mean fewer ranges for the player to read.
+part proofs/necklace
+
 import ./candidates { Lies, max_lies }
-import ./question { Number }
+import ./question { Number, highest }
 import ./weights { Census }
 
 // Consecutive survivors of one kind.
@@ -26,17 +28,45 @@ type Search {
   placements: List<Placement>,
 }
 
+pub spec fn size_of(blocks: [Block]) -> Int { blocks.sum(block => Int(block.size)) }
+
+// How many of the survivors are of this kind.
+pub spec fn count_in(blocks: [Block], lies: Int) -> Int {
+  claim 0 <= result <= size_of(blocks)
+
+  blocks.sum(block => if block.lies == lies { Int(block.size) } else { 0 })
+}
+
 pub fn census_of(blocks: [Block]) -> Census {
+  proved require size_of(blocks) <= highest
+  claim every lies in 0..=max_lies { result[lies] == count_in(blocks, lies) }
+  claim never panics
+
   var census = [0; max_lies + 1]
-  for block in blocks { census[block.lies] += block.size }
+  for at, block in blocks {
+    invariant every lies in 0..=max_lies { census[lies] == count_in(blocks[..at], lies) }
+
+    prove size_of(blocks[..at + 1]) <= size_of(blocks)
+    census[block.lies] += block.size
+  }
+
   census
 }
 
 // Returns the number of survivors before each cut, in order. Either the odd pieces or the even ones
 // add up to the share.
 pub fn fewest_cuts(blocks: [Block], share: Census) -> List<Int> {
+  proved require size_of(blocks) <= highest
+  proved require every lies in 0..=max_lies { 0 <= share[lies] <= count_in(blocks, lies) }
+  claim never panics except ["deep recursion"]
+  claim terminates
+
   var rest = census_of(blocks)
   for lies, count in share {
+    invariant every kind in 0..=max_lies {
+      rest[kind] == count_in(blocks, kind) - if kind < lies { share[kind] } else { 0 }
+    }
+
     if not (0 <= count <= rest[lies]) { panic("a share has to be a part of the row") }
     rest[lies] -= count
   }
@@ -49,7 +79,12 @@ pub fn fewest_cuts(blocks: [Block], share: Census) -> List<Int> {
   }
 
   // Two cuts for each block allow any division at all.
-  for cuts in 0..=2 * blocks.size {
+  spec start = search
+  for cuts in 0..2 * blocks.size + 1 {
+    invariant search.blocks == blocks and search.placements.size == blocks.size
+    invariant search.room == start.room and search.has_split == start.has_split
+    invariant cuts <= 2 * blocks.size
+
     if search.place(0, 0, cuts) or search.place(0, 1, cuts) { return search.cuts() }
   }
 
@@ -59,8 +94,26 @@ pub fn fewest_cuts(blocks: [Block], share: Census) -> List<Int> {
 // Tries to place the blocks from `at` on, with the first of them starting on the given side. If it
 // can't, it leaves the room as it was.
 fn Search.place(edit self, at: Int, side: Side, cuts_left: Int) -> Bool {
+  proved require is_ready(self, at) and 0 <= cuts_left
+  decreases @blocks.size - at
+  claim @blocks == old @blocks and @placements.size == old @placements.size
+  claim if not result { @room == old @room and @has_split == old @has_split }
+  claim if result { is_ready(self, @blocks.size) }
+  claim if cuts_left >= 2 * (@blocks.size - at)
+      and is_easy(old self, at)
+      and can_start(old self, at, side) {
+    result
+  }
+
+  claim never panics except ["deep recursion"]
+  claim terminates
+
   Block { size, lies } = @blocks.get(at) else return true
   other = 1 - side
+  prove every kind in 0..=max_lies {
+    count_in(@blocks[at..], kind)
+      == count_in(@blocks[at + 1..], kind) + if kind == lies { size } else { 0 }
+  }
 
   if @room[side][lies] >= size {
     @room[side][lies] -= size
@@ -97,8 +150,14 @@ inline fn Search.place_next(edit self, at: Int, side: Side, cuts_left: Int) -> B
 
 // Reads the cuts from a search that has succeeded.
 fn Search.cuts(self) -> List<Int> {
+  proved require is_ready(self, @blocks.size) and size_of(@blocks) <= highest
+  claim never panics
+
   var cuts = List<Int>(), before = 0, last_side: Side = 0
   for at, block in @blocks {
+    invariant before == size_of(@blocks[..at])
+
+    prove size_of(@blocks[..at + 1]) <= size_of(@blocks)
     Placement { side, is_split } = @placements[at]
     if at > 0 and side != last_side { cuts.push(before) }
     if is_split { cuts.push(before + 1 + @room[side][block.lies]) }

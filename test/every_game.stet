@@ -2,7 +2,7 @@
 //
 // There are billions of games, but the sphinx's choices depend only on the turn and on the order of
 // the survivors' kinds. Games that agree on those go on alike, so one of them stands for the rest.
-import /src/candidates { Candidates, Run }
+import /src/candidates { Candidates, Run, runs_list_the_survivors }
 import /src/game
 import /src/necklace
 import /src/question { Question }
@@ -17,12 +17,13 @@ fn Walk.visit(edit self, candidates: Candidates) {
   asked = candidates.transcript.size
   if asked == 33 { panic("33 questions weren't enough") }
 
+  proof runs_list_the_survivors(candidates)
   blocks = game.blocks_of(candidates.runs)
   var position = blocks.map(block => u32(4 * block.size + block.lies))
   position.push(u32(asked))
   if not @seen.add(position) { return }
 
-  question = game.next_question(candidates.runs, 33 - asked)
+  question = game.next_question(candidates)
   if not (1 <= question.ranges.size <= 3) { panic("a question has {question.ranges.size} ranges") }
   @questions_by_ranges[question.ranges.size] += 1
 
