@@ -37,6 +37,35 @@ pub spec fn count_in(blocks: [Block], lies: Int) -> Int {
   blocks.sum(block => if block.lies == lies { Int(block.size) } else { 0 })
 }
 
+// The kind of each survivor in the row.
+pub spec fn beads(blocks: [Block]) -> [Int] {
+  claim result.size == size_of(blocks)
+
+  last = blocks.last() else return []
+  beads(blocks[..blocks.size - 1]) + range_list(0, last.size).map(_ => Int(last.lies))
+}
+
+// This is 0 for a bead in the first piece, the third and so on, and 1 for the others.
+pub spec fn side_of(cuts: [Int], rank: Int) -> Int { cuts.count(cut => cut <= rank) % 2 }
+
+// How many beads of this kind the cuts leave on this side.
+pub spec fn count_on(row: [Int], cuts: [Int], side: Int, lies: Int) -> Int {
+  if row.size == 0 { return 0 }
+  rank = row.size - 1
+  count_on(row[..rank], cuts, side, lies) + Int(row[rank] == lies and side_of(cuts, rank) == side)
+}
+
+pub spec fn gives(blocks: [Block], cuts: [Int], side: Int, share: Census) -> Bool {
+  every lies in 0..=max_lies { count_on(beads(blocks), cuts, side, lies) == share[lies] }
+}
+
+// The cuts are in order, and leave no piece empty.
+pub spec fn are_inside(cuts: [Int], size: Int) -> Bool {
+  every j, cut in cuts {
+    0 < cut < size and every i in 0..j { cuts[i] < cut }
+  }
+}
+
 pub fn census_of(blocks: [Block]) -> Census {
   proved require size_of(blocks) <= highest
   claim every lies in 0..=max_lies { result[lies] == count_in(blocks, lies) }
@@ -58,6 +87,8 @@ pub fn census_of(blocks: [Block]) -> Census {
 pub fn fewest_cuts(blocks: [Block], share: Census) -> List<Int> {
   proved require size_of(blocks) <= highest
   proved require every lies in 0..=max_lies { 0 <= share[lies] <= count_in(blocks, lies) }
+  claim are_inside(result, size_of(blocks))
+  claim gives(blocks, result, 0, share) or gives(blocks, result, 1, share)
   claim never panics except ["deep recursion"]
   claim terminates
 
@@ -98,7 +129,10 @@ fn Search.place(edit self, at: Int, side: Side, cuts_left: Int) -> Bool {
   decreases @blocks.size - at
   claim @blocks == old @blocks and @placements.size == old @placements.size
   claim if not result { @room == old @room and @has_split == old @has_split }
-  claim if result { is_ready(self, @blocks.size) }
+  claim if result {
+    is_ready(self, @blocks.size) and has_filled(old self, self, at)
+  }
+
   claim if cuts_left >= 2 * (@blocks.size - at)
       and is_easy(old self, at)
       and can_start(old self, at, side) {
@@ -118,7 +152,9 @@ fn Search.place(edit self, at: Int, side: Side, cuts_left: Int) -> Bool {
   if @room[side][lies] >= size {
     @room[side][lies] -= size
     if @place_next(at, side, cuts_left) {
+      spec placed = self
       @placements[at] = Placement { side, is_split: false }
+      proof later_blocks_give_the_same(placed, self, at + 1)
       return true
     }
 
@@ -131,7 +167,9 @@ fn Search.place(edit self, at: Int, side: Side, cuts_left: Int) -> Bool {
     @room[1][lies] -= 1
     @has_split[lies] = true
     if @place_next(at, other, cuts_left - 1) {
+      spec placed = self
       @placements[at] = Placement { side, is_split: true }
+      proof later_blocks_give_the_same(placed, self, at + 1)
       return true
     }
 
@@ -150,17 +188,52 @@ inline fn Search.place_next(edit self, at: Int, side: Side, cuts_left: Int) -> B
 
 // Reads the cuts from a search that has succeeded.
 fn Search.cuts(self) -> List<Int> {
-  proved require is_ready(self, @blocks.size) and size_of(@blocks) <= highest
+  proved require is_ready(self, @blocks.size) and splits_add_up(self, 0)
+  proved require size_of(@blocks) <= highest
+  claim are_inside(result, size_of(@blocks))
+  claim every lies in 0..=max_lies {
+    count_on(beads(@blocks), result, first_side(self), lies) == given_from(self, 0, lies)
+  }
+
   claim never panics
 
   var cuts = List<Int>(), before = 0, last_side: Side = 0
   for at, block in @blocks {
-    invariant before == size_of(@blocks[..at])
+    invariant before == size_of(@blocks[..at]) and are_inside(cuts, before)
+    invariant if at > 0 {
+      before > 0 and (cuts.size + first_side(self)) % 2 == last_side
+    }
+
+    invariant every lies in 0..=max_lies {
+      count_on(beads(@blocks[..at]), cuts, first_side(self), lies) + given_from(self, at, lies)
+        == given_from(self, 0, lies)
+    }
 
     prove size_of(@blocks[..at + 1]) <= size_of(@blocks)
+    spec earlier = cuts
     Placement { side, is_split } = @placements[at]
     if at > 0 and side != last_side { cuts.push(before) }
+    spec leading = cuts
+    prove (leading.size + first_side(self)) % 2 == side
     if is_split { cuts.push(before + 1 + @room[side][block.lies]) }
+    spec head = if is_split { 1 + @room[side][block.lies] } else { Int(block.size) }
+    prove every lies in 0..=max_lies {
+      count_on(beads(@blocks[..at + 1]), cuts, first_side(self), lies)
+        == count_on(beads(@blocks[..at]), earlier, first_side(self), lies) + given(self, at, lies)
+    } by {
+      later_cuts_change_nothing(beads(@blocks[..at]), earlier, cuts, first_side(self), lies)
+      block_is_divided(
+        beads(@blocks[..at]),
+        block,
+        block.size,
+        leading,
+        cuts,
+        head,
+        first_side(self),
+        lies,
+      )
+    }
+
     last_side = if is_split { 1 - side } else { side }
     before += block.size
   }
