@@ -1,9 +1,11 @@
 // One whole game, against a person or a simulated liar.
+part proofs/game
+
 import ./candidates { Candidates, Run, numbers_in, runs_list_the_survivors }
-import ./necklace { Block, size_of }
+import ./necklace { Block, beads, count_in, count_on, side_of, size_of }
 import ./question { Number, Question, Range, highest }
-import ./transcript { Answer, false_answers, lies_about }
-import ./weights { max_questions }
+import ./transcript { Answer, false_answers, lies_about, survivors }
+import ./weights { census_after, max_questions, share_in }
 
 // `lies` has positions in the transcript.
 pub data Verdict { number: Int, lies: List<Int>, transcript: List<Answer> }
@@ -29,7 +31,9 @@ pub fn play<E>(ask: fn(Question, Candidates) -> Bool fails E) -> Verdict {
   }
 
   var candidates = Candidates.new()
-  for _ in 0..max_questions {
+  for asked in 0..max_questions {
+    invariant candidates.transcript.size == asked
+
     question = next_question(candidates)
     is_yes = ask(question, candidates)
     candidates.record(Answer { question, is_yes })
@@ -42,38 +46,101 @@ pub fn play<E>(ask: fn(Question, Candidates) -> Bool fails E) -> Verdict {
   panic("the weights leave one number within {max_questions} questions")
 }
 
+// The question holds the even share of the survivors, or else all but that share.
+pub spec fn holds_even_share(transcript: [Answer], question: Question) -> Bool {
+  require transcript.size < max_questions
+
+  census = census_after(transcript)
+  share = weights.even_share(census, max_questions - transcript.size)
+  inside = share_in(transcript, question)
+  inside == share or every lies in 0..=3 { inside[lies] == census[lies] - share[lies] }
+}
+
 // Returns a question that splits the weight evenly, in as few ranges as that share allows. A range
 // may span numbers that have been dropped, since it no longer matters what's said about them.
 pub fn next_question(candidates: Candidates) -> Question {
+  proved require candidates.transcript.size < max_questions
+  claim holds_even_share(candidates.transcript, result)
+  claim result.is_in_order()
+  claim never panics except ["deep recursion"]
+  claim terminates
+
   proof runs_list_the_survivors(candidates)
+  proof survivors_are_in_order(candidates.transcript)
   runs = candidates.runs
   questions_left = max_questions - candidates.transcript.size
   blocks = blocks_of(runs)
+  proof blocks_match_the_transcript(candidates, blocks)
   census = necklace.census_of(blocks)
+  prove census == census_after(candidates.transcript)
   var cuts = necklace.fewest_cuts(blocks, weights.even_share(census, questions_left))
+  spec inner_cuts = cuts
 
   // Asking about the rest is as good as asking about the share. So it always asks about the second
   // piece, the fourth and so on, which are never more than the others.
+  prove census.sum() == size_of(blocks)
+  prove every count in census { count >= 0 }
   if cuts.size % 2 == 1 { cuts.push(census.sum()) }
+  question = question_between(runs, cuts)
+  prove every rank in 0..size_of(blocks) { side_of(cuts, rank) == side_of(inner_cuts, rank) }
+  prove every lies in 0..=3 {
+    share_in(candidates.transcript, question)[lies] == count_on(beads(blocks), inner_cuts, 1, lies)
+      and count_on(beads(blocks), inner_cuts, 0, lies)
+          + count_on(beads(blocks), inner_cuts, 1, lies)
+        == census[lies]
+  } by {
+    sides_match_the_question(
+      survivors(candidates.transcript),
+      beads(blocks),
+      inner_cuts,
+      candidates.transcript,
+      question,
+      lies,
+    )
+  }
+
+  question
+}
+
+// Has a range from the first cut to the second, from the third to the fourth, and so on.
+fn question_between(runs: [Run], cuts: [Int]) -> Question {
+  spec numbers = numbers_in(runs)
+  proved require is_rising(numbers) and is_rising(cuts) and cuts.size % 2 == 0
+  proved require every cut in cuts { 0 <= cut <= numbers.size }
+  claim every rank, number in numbers { result.has(number) == (side_of(cuts, rank) == 1) }
+  claim result.is_in_order() and result.ranges.size == cuts.size / 2
+  claim never panics
+
   ranges = List.filled_by(cuts.size / 2, i => Range {
     first: survivor_at(runs, cuts[2 * i]),
     last: survivor_at(runs, cuts[2 * i + 1] - 1),
   })
+
+  prove every rank, number in numbers_in(runs) {
+    ranges.any(range => range.has(number)) == (side_of(cuts, rank) == 1)
+  } by {
+    ranges_follow_the_cuts(numbers_in(runs), cuts, ranges, rank)
+  }
 
   Question { ranges }
 }
 
 // Closes the gaps that dropped numbers have left, which joins some runs of the same kind.
 pub fn blocks_of(runs: [Run]) -> List<Block> {
-  claim size_of(result) == numbers_in(runs).size
+  proved require numbers_in(runs).size <= highest
+  claim beads(result) == kinds_in(runs)
+  claim never panics
 
   var blocks = List<Block>()
   blocks.reserve(runs.size)
   for at, run in runs {
-    invariant size_of(blocks) == numbers_in(runs[..at]).size
+    invariant beads(blocks) == kinds_in(runs[..at])
 
+    proof numbers_start_with(runs, at + 1)
+    spec before = blocks
     if edit blocks.last() is some(previous) and previous.lies == run.lies {
       previous.size += run.range.size()
+      prove blocks[..blocks.size - 1] == before[..before.size - 1]
     } else {
       blocks.push(Block { size: run.range.size(), lies: run.lies })
     }
@@ -84,8 +151,15 @@ pub fn blocks_of(runs: [Run]) -> List<Block> {
 
 // Returns the survivor that has `rank` smaller ones.
 fn survivor_at(runs: [Run], rank: Int) -> Number {
+  proved require 0 <= rank < numbers_in(runs).size
+  claim result == numbers_in(runs)[rank]
+  claim never panics
+
   var to_skip = rank
-  for run in runs {
+  for at, run in runs {
+    invariant 0 <= to_skip and to_skip == rank - numbers_in(runs[..at]).size
+
+    proof numbers_start_with(runs, at + 1)
     if to_skip < run.range.size() { return run.range.first + to_skip }
     to_skip -= run.range.size()
   }

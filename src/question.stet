@@ -14,6 +14,11 @@ pub fn Range.size(self) -> Int { @last - @first + 1 }
 // "Is your number in one of these ranges?"
 pub data Question { ranges: List<Range> }
 
+// The ranges go from low to high, and don't overlap.
+pub spec fn Question.is_in_order(self) -> Bool {
+  every i in 1..@ranges.size { @ranges[i - 1].last < @ranges[i].first }
+}
+
 // The truthful answer for someone who is thinking of this number.
 pub fn Question.has(self, number: Int) -> Bool { @ranges.any(range => range.has(number)) }
 

@@ -23,6 +23,12 @@ pub spec fn lies_about(transcript: [Answer], number: Int) -> Int {
 // The numbers that the player may still be thinking of, in order, found by checking every one.
 pub spec fn survivors(transcript: [Answer]) -> [Int] {
   opaque
+
+  claim result.size <= highest
+  claim every number in result {
+    1 <= number <= highest and 0 <= lies_about(transcript, number) <= 3
+  }
+
   range_list(1, highest + 1).filter(number => lies_about(transcript, number) <= 3)
 }
 

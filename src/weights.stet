@@ -5,6 +5,8 @@
 // weight of 2^q. The weights after a yes and after a no add up to the weight before the question,
 // so the best that a question can do is to halve it.
 import ./candidates { max_lies }
+import ./question { Question, highest }
+import ./transcript { Answer, lies_about, survivors }
 
 // A million numbers weigh more than 2^32 with 32 questions to go, so no strategy needs fewer.
 pub const max_questions = 33
@@ -13,6 +15,38 @@ pub type QuestionsLeft = Int where 1 <= it <= max_questions
 
 // Item i is a number of survivors that contradict i answers.
 pub type Census = [Int; max_lies + 1]
+
+pub spec fn census_after(transcript: [Answer]) -> Census {
+  [
+    count_kind(transcript, 0),
+    count_kind(transcript, 1),
+    count_kind(transcript, 2),
+    count_kind(transcript, 3),
+  ]
+}
+
+// The census of just the survivors that the question asks about.
+pub spec fn share_in(transcript: [Answer], question: Question) -> Census {
+  [
+    count_inside(transcript, question, 0),
+    count_inside(transcript, question, 1),
+    count_inside(transcript, question, 2),
+    count_inside(transcript, question, 3),
+  ]
+}
+
+pub spec fn count_kind(transcript: [Answer], lies: Int) -> Int {
+  claim 0 <= result <= highest
+
+  survivors(transcript).count(number => lies_about(transcript, number) == lies)
+}
+
+pub spec fn count_inside(transcript: [Answer], question: Question, lies: Int) -> Int {
+  claim 0 <= result <= count_kind(transcript, lies)
+
+  survivors(transcript)
+    .count(number => lies_about(transcript, number) == lies and question.has(number))
+}
 
 // choose[n][k] is the number of ways to pick k of n questions.
 const choose = pascals_triangle()
@@ -33,13 +67,18 @@ fn pascals_triangle() -> [[Int; max_lies + 1]; max_questions + 1] {
 // tests go through all of those.
 pub fn even_share(census: Census, questions_left: QuestionsLeft) -> Census {
   require census.all(count => count >= 0)
+  proved require every count in census { 0 <= count <= highest }
   claim every lies in 0..=max_lies { 0 <= result[lies] <= census[lies] }
+  claim never panics
 
   var share = [0; max_lies + 1]
   var tilt = 0  // This is the weight after a yes, less the weight after a no.
   for lies, count in census {
+    invariant -lies * 5000 * highest <= tilt <= lies * 5000 * highest
+
     // A survivor weighs this much more after an answer that it agrees with than after the other.
     swing = choose[questions_left - 1][max_lies - lies]
+    prove 0 <= swing <= 5000 by { cases questions_left }
     if swing == 0 { continue }
 
     nearest_to_level = ((count + 1) * swing - tilt).floor_div(2 * swing)

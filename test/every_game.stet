@@ -15,7 +15,7 @@ fn Walk.visit(edit self, candidates: Candidates) {
   if candidates.sole_survivor() is not none { return }
   if candidates.runs.is_empty() { panic("no number is left") }
   asked = candidates.transcript.size
-  if asked == 33 { panic("33 questions weren't enough") }
+  if asked >= 33 { panic("33 questions weren't enough") }
 
   proof runs_list_the_survivors(candidates)
   blocks = game.blocks_of(candidates.runs)

@@ -11,7 +11,6 @@ pub spec fn numbers_in(runs: [Run]) -> [Int] {
 
 pub proof fn runs_list_the_survivors(candidates: Candidates) {
   claim numbers_in(candidates.runs) == survivors(candidates.transcript)
-  claim survivors(candidates.transcript).size <= highest
 
   runs_list_the_survivors_below(candidates.runs, candidates.transcript, highest + 1)
   unfold survivors(candidates.transcript)

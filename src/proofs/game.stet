@@ -1,0 +1,146 @@
+// Why a question holds the share that the weights chose. The runs, the blocks and the transcript
+// all describe one row of survivors, so a rank in that row means the same in each of them.
+part of game
+
+pub spec fn is_rising(numbers: [Int]) -> Bool {
+  every j in 0..numbers.size {
+    every i in 0..j { numbers[i] < numbers[j] }
+  }
+}
+
+// The kind of each number in the runs.
+pub spec fn kinds_in(runs: [Run]) -> [Int] {
+  claim result.size == numbers_in(runs).size
+
+  last = runs.last() else return []
+  kinds_in(runs[..runs.size - 1]) + range_list(0, last.range.size()).map(_ => Int(last.lies))
+}
+
+proof fn numbers_start_with(runs: [Run], count: Int) {
+  require 0 <= count <= runs.size
+  decreases runs.size
+  claim numbers_in(runs[..count]).is_prefix_of(numbers_in(runs))
+
+  if count < runs.size { numbers_start_with(runs[..runs.size - 1], count) }
+}
+
+proof fn survivors_are_in_order(transcript: [Answer]) {
+  claim is_rising(survivors(transcript))
+
+  survivors_below_are_in_order(transcript, highest + 1)
+  unfold survivors(transcript)
+}
+
+proof fn survivors_below_are_in_order(transcript: [Answer], end: Int) {
+  require 1 <= end <= highest + 1
+  decreases end
+
+  spec below = range_list(1, end).filter(number => lies_about(transcript, number) <= 3)
+  claim is_rising(below) and every number in below { number < end }
+
+  if end > 1 {
+    survivors_below_are_in_order(transcript, end - 1)
+    range_list_join(1, end - 1, end)
+  }
+}
+
+proof fn kinds_are_counted(runs: [Run], transcript: [Answer]) {
+  require every run in runs {
+    every number in run.range.first..=run.range.last { lies_about(transcript, number) == run.lies }
+  }
+
+  decreases runs.size
+  claim every rank, number in numbers_in(runs) {
+    1 <= number <= highest and kinds_in(runs)[rank] == lies_about(transcript, number)
+  }
+
+  if runs.size > 0 { kinds_are_counted(runs[..runs.size - 1], transcript) }
+}
+
+proof fn beads_are_counted(blocks: [Block], lies: Int) {
+  decreases blocks.size
+  claim beads(blocks).count(bead => bead == lies) == count_in(blocks, lies)
+
+  if blocks.last() is some(last) {
+    beads_are_counted(blocks[..blocks.size - 1], lies)
+    prove range_list(0, last.size).map(_ => Int(last.lies)).count(bead => bead == lies)
+      == if last.lies == lies { Int(last.size) } else { 0 }
+  }
+}
+
+proof fn blocks_match_the_transcript(candidates: Candidates, blocks: [Block]) {
+  require beads(blocks) == kinds_in(candidates.runs)
+
+  spec transcript = candidates.transcript
+  claim beads(blocks) == survivors(transcript).map(number => lies_about(transcript, number))
+  claim every lies in 0..=3 {
+    count_in(blocks, lies) == weights.count_kind(transcript, lies)
+  } by {
+    runs_list_the_survivors(candidates)
+    kinds_are_counted(candidates.runs, transcript)
+    prove beads(blocks) == survivors(transcript).map(number => lies_about(transcript, number))
+    beads_are_counted(blocks, lies)
+  }
+
+  claim count_in(blocks, 0) + count_in(blocks, 1) + count_in(blocks, 2) + count_in(blocks, 3)
+    == size_of(blocks)
+
+  runs_list_the_survivors(candidates)
+  kinds_are_counted(candidates.runs, candidates.transcript)
+}
+
+proof fn passed_cuts_come_first(cuts: [Int], rank: Int) {
+  require is_rising(cuts)
+  decreases cuts.size
+  claim every i, cut in cuts { (cut <= rank) == (i < cuts.count(each => each <= rank)) }
+
+  if cuts.size > 0 { passed_cuts_come_first(cuts[..cuts.size - 1], rank) }
+}
+
+proof fn ranges_follow_the_cuts(numbers: [Int], cuts: [Int], ranges: [Range], rank: Int) {
+  require is_rising(numbers), is_rising(cuts), cuts.size == 2 * ranges.size
+  require every cut in cuts { 0 <= cut <= numbers.size }
+  require every i, range in ranges {
+    range.first == numbers[cuts[2 * i]] and range.last == numbers[cuts[2 * i + 1] - 1]
+  }
+
+  require 0 <= rank < numbers.size
+  claim (any range in ranges { range.first <= numbers[rank] <= range.last })
+    == (side_of(cuts, rank) == 1)
+
+  passed_cuts_come_first(cuts, rank)
+  passed = cuts.count(cut => cut <= rank)
+  prove every i, range in ranges {
+    (range.first <= numbers[rank] <= range.last) == (cuts[2 * i] <= rank < cuts[2 * i + 1])
+  }
+
+  prove if passed % 2 == 1 {
+    ranges[passed / 2].first <= numbers[rank] <= ranges[passed / 2].last
+  }
+}
+
+proof fn sides_match_the_question(
+  numbers: [Int],
+  row: [Int],
+  cuts: [Int],
+  transcript: [Answer],
+  question: Question,
+  lies: Int,
+) {
+  require row.size == numbers.size, every number in numbers { 1 <= number <= highest }
+  require every rank, number in numbers {
+    row[rank] == lies_about(transcript, number)
+      and question.has(number) == (side_of(cuts, rank) == 1)
+  }
+
+  decreases numbers.size
+  claim count_on(row, cuts, 1, lies)
+    == numbers.count(number => lies_about(transcript, number) == lies and question.has(number))
+  claim count_on(row, cuts, 0, lies) + count_on(row, cuts, 1, lies)
+    == numbers.count(number => lies_about(transcript, number) == lies)
+
+  if numbers.size > 0 {
+    rank = numbers.size - 1
+    sides_match_the_question(numbers[..rank], row[..rank], cuts, transcript, question, lies)
+  }
+}
