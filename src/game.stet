@@ -3,6 +3,7 @@ part proofs/game
 
 import ./candidates { Candidates, Run, numbers_in, runs_list_the_survivors }
 import ./necklace { Block, beads, count_in, count_on, side_of, size_of }
+import ./proofs/strategy { is_on_course }
 import ./question { Number, Question, Range, highest }
 import ./transcript { Answer, false_answers, lies_about, survivors }
 import ./weights { census_after, max_questions, share_in }
@@ -12,6 +13,10 @@ pub data Verdict { number: Int, lies: List<Int>, transcript: List<Answer> }
 
 // Asks questions until only one number is left. `ask` returns true for a yes.
 pub fn play<E>(ask: fn(Question, Candidates) -> Bool fails E) -> Verdict {
+  claim if succeeds {
+    result.transcript.size <= 33 and 1 <= result.number <= highest
+  }
+
   // It names the number of anyone who lied at most three times.
   claim if succeeds {
     every secret in 1..=highest {
@@ -31,16 +36,21 @@ pub fn play<E>(ask: fn(Question, Candidates) -> Bool fails E) -> Verdict {
   }
 
   var candidates = Candidates.new()
+  proof strategy.starts_on_course(candidates.transcript)
   for asked in 0..max_questions {
-    invariant candidates.transcript.size == asked
+    invariant candidates.transcript.size == asked and asked < max_questions
+    invariant is_on_course(candidates.transcript) and survivors(candidates.transcript).size != 1
 
     question = next_question(candidates)
     is_yes = ask(question, candidates)
+    proof strategy.stays_on_course(candidates.transcript, Answer { question, is_yes })
     candidates.record(Answer { question, is_yes })
     if candidates.sole_survivor() is some(number) {
       lies = false_answers(candidates.transcript, number)
       return Verdict { number, lies, transcript: candidates.transcript }
     }
+
+    proof strategy.has_a_question_left(candidates.transcript)
   }
 
   panic("the weights leave one number within {max_questions} questions")

@@ -68,6 +68,8 @@ fn hear_appeal(verdict: Verdict) {
 }
 
 fn play_with_person() {
+  // Whatever is typed, she never runs out of questions or of numbers.
+  claim never panics except ["deep recursion"]
   claim if has_io_failed() { fails io.Error }
 
   io.write_stdout(voice.greeting())

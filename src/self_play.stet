@@ -36,6 +36,8 @@ fn score(verdict: Verdict, liar: Liar) -> Tally {
 
 // Each game has its own random numbers, so the results don't depend on which core plays it.
 fn play_one(tactic: Tactic, seed: u64, game_index: Int) -> Tally {
+  claim terminates
+
   var rng = random.stream(seed, game_index)
   secret = rng.between(1, highest)
   var liar = Liar.new(tactic, secret, rng)

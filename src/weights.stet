@@ -69,12 +69,22 @@ pub fn even_share(census: Census, questions_left: QuestionsLeft) -> Census {
   require census.all(count => count >= 0)
   proved require every count in census { 0 <= count <= highest }
   claim every lies in 0..=max_lies { 0 <= result[lies] <= census[lies] }
+  claim result == greedy_share(census, questions_left)
   claim never panics
 
   var share = [0; max_lies + 1]
   var tilt = 0  // This is the weight after a yes, less the weight after a no.
   for lies, count in census {
     invariant -lies * 5000 * highest <= tilt <= lies * 5000 * highest
+    invariant tilt == tilt_before(census, questions_left, lies)
+    invariant every kind in 0..=max_lies {
+      share[kind]
+        == if kind < lies {
+          greedy_count(census, questions_left, kind, tilt_before(census, questions_left, kind))
+        } else {
+          0
+        }
+    }
 
     // A survivor weighs this much more after an answer that it agrees with than after the other.
     swing = choose[questions_left - 1][max_lies - lies]
@@ -87,4 +97,32 @@ pub fn even_share(census: Census, questions_left: QuestionsLeft) -> Census {
   }
 
   share
+}
+
+// These say what `even_share` does without a loop, so that the prover can work it out for a census.
+pub spec fn greedy_share(census: Census, questions_left: QuestionsLeft) -> Census {
+  [
+    greedy_count(census, questions_left, 0, tilt_before(census, questions_left, 0)),
+    greedy_count(census, questions_left, 1, tilt_before(census, questions_left, 1)),
+    greedy_count(census, questions_left, 2, tilt_before(census, questions_left, 2)),
+    greedy_count(census, questions_left, 3, tilt_before(census, questions_left, 3)),
+  ]
+}
+
+spec fn greedy_count(census: Census, questions_left: QuestionsLeft, lies: Int, tilt: Int) -> Int {
+  require 0 <= lies <= max_lies
+
+  swing = choose[questions_left - 1][max_lies - lies]
+  if swing <= 0 { return 0 }
+  max(0, min(((census[lies] + 1) * swing - tilt).floor_div(2 * swing), census[lies]))
+}
+
+spec fn tilt_before(census: Census, questions_left: QuestionsLeft, lies: Int) -> Int {
+  require 0 <= lies <= max_lies + 1
+
+  if lies == 0 { return 0 }
+  kind = lies - 1
+  tilt = tilt_before(census, questions_left, kind)
+  swing = choose[questions_left - 1][max_lies - kind]
+  tilt + (2 * greedy_count(census, questions_left, kind, tilt) - census[kind]) * swing
 }

@@ -1,0 +1,208 @@
+// Why even shares leave exactly one number within 33 questions.
+//
+// A question's share depends only on the census and the number of questions left, and so does the
+// census after each answer. Few such states can be reached, so the build lists them all. The
+// prover takes nothing in that list on trust: it works out each state's share, and checks that
+// neither answer leads off the list. Nothing here runs during a game.
+import ../question { highest }
+import ../transcript { Answer, lies_about, survivors }
+import ../weights { Census, census_after, count_inside, count_kind, max_questions, share_in }
+import ../game { holds_even_share }
+
+data State { census: Census, questions_left: Int }
+
+// `next` has the positions of the states that the two answers lead to, unless the game is over.
+data Row { state: State, next: [Int; 2] }
+
+const start = State { census: [highest, 0, 0, 0], questions_left: max_questions }
+const rows = list_rows()
+
+// The census after an answer that these survivors agree with, and the others don't.
+fn outcome(census: Census, agreeing: Census) -> Census {
+  [
+    agreeing[0],
+    agreeing[1] + census[0] - agreeing[0],
+    agreeing[2] + census[1] - agreeing[1],
+    agreeing[3] + census[2] - agreeing[2],
+  ]
+}
+
+fn rest_of(census: Census, share: Census) -> Census {
+  [census[0] - share[0], census[1] - share[1], census[2] - share[2], census[3] - share[3]]
+}
+
+fn standing(census: Census) -> Int { census[0] + census[1] + census[2] + census[3] }
+
+fn successor(state: State, agreeing: Census) -> State {
+  State { census: outcome(state.census, agreeing), questions_left: state.questions_left - 1 }
+}
+
+fn goes_on(state: State) -> Bool {
+  standing(state.census) > 1 and 1 <= state.questions_left <= max_questions
+}
+
+fn list_rows() -> List<Row> {
+  var found: List<Row> = [Row { state: start, next: [0, 0] }], at = 0
+  while at < found.size {
+    state = found[at].state
+    if goes_on(state) and state.census.all(count => 0 <= count <= highest) {
+      share = weights.even_share(state.census, state.questions_left)
+      for answer, agreeing in [share, rest_of(state.census, share)] {
+        next = successor(state, agreeing)
+        position = found.find_where(row => row.state == next) else found.size
+        if position == found.size { found.push(Row { state: next, next: [0, 0] }) }
+        found[at].next[answer] = position
+      }
+    }
+
+    at += 1
+  }
+
+  found
+}
+
+spec fn is_safe(row: Row) -> Bool {
+  Row { state, next } = row
+  if not goes_on(state) { return standing(state.census) == 1 }
+  share = weights.greedy_share(state.census, state.questions_left)
+  is_listed_at(successor(state, share), next[0])
+    and is_listed_at(successor(state, rest_of(state.census, share)), next[1])
+}
+
+spec fn is_listed_at(state: State, at: Int) -> Bool {
+  0 <= at < rows.size and rows[at].state == state
+}
+
+proof fn row_is_safe(at: Int) {
+  require 0 <= at < rows.size
+  claim is_safe(rows[at]) by { cases at }
+}
+
+// The game is at one of the listed states.
+pub spec fn is_on_course(transcript: [Answer]) -> Bool {
+  opaque
+  transcript.size <= max_questions and any row in rows { row.state == state_after(transcript) }
+}
+
+spec fn state_after(transcript: [Answer]) -> State {
+  require transcript.size <= max_questions
+
+  State { census: census_after(transcript), questions_left: max_questions - transcript.size }
+}
+
+pub proof fn starts_on_course(transcript: [Answer]) {
+  require transcript.size == 0
+  claim is_on_course(transcript) and survivors(transcript).size == highest
+
+  filter_all(range_list(1, highest + 1), number => lies_about(transcript, number) <= 3)
+  unfold survivors(transcript)
+  prove every number in survivors(transcript) { lies_about(transcript, number) == 0 }
+  prove count_kind(transcript, 0) == highest
+  prove state_after(transcript) == start
+  prove rows[0].state == start
+  unfold is_on_course(transcript)
+}
+
+proof fn census_adds_up(transcript: [Answer]) {
+  claim standing(census_after(transcript)) == survivors(transcript).size
+
+  kinds_add_up(survivors(transcript), transcript)
+}
+
+proof fn kinds_add_up(numbers: [Int], transcript: [Answer]) {
+  require every number in numbers {
+    1 <= number <= highest and 0 <= lies_about(transcript, number) <= 3
+  }
+
+  decreases numbers.size
+  claim numbers.count(number => lies_about(transcript, number) == 0)
+      + numbers.count(number => lies_about(transcript, number) == 1)
+      + numbers.count(number => lies_about(transcript, number) == 2)
+      + numbers.count(number => lies_about(transcript, number) == 3)
+    == numbers.size
+
+  if numbers.size > 0 { kinds_add_up(numbers[..numbers.size - 1], transcript) }
+}
+
+pub proof fn has_a_question_left(transcript: [Answer]) {
+  require is_on_course(transcript), survivors(transcript).size != 1
+  claim transcript.size < max_questions
+  claim goes_on(state_after(transcript))
+
+  unfold is_on_course(transcript)
+  if rows.find_where(row => row.state == state_after(transcript)) is some(at) { row_is_safe(at) }
+  census_adds_up(transcript)
+}
+
+// A survivor stays of its kind if it agrees with the answer, and otherwise joins the next.
+proof fn answer_moves_the_census(transcript: [Answer], answer: Answer) {
+  spec census = census_after(transcript)
+  spec inside = share_in(transcript, answer.question)
+  claim census_after(transcript + [answer])
+    == outcome(census, if answer.is_yes { inside } else { rest_of(census, inside) })
+
+  answer_moves_a_kind(transcript, answer, 0)
+  answer_moves_a_kind(transcript, answer, 1)
+  answer_moves_a_kind(transcript, answer, 2)
+  answer_moves_a_kind(transcript, answer, 3)
+  prove count_kind(transcript, -1) == 0
+}
+
+proof fn answer_moves_a_kind(transcript: [Answer], answer: Answer, lies: Int) {
+  require 0 <= lies <= 3
+
+  spec stay = count_inside(transcript, answer.question, lies)
+  spec come = count_inside(transcript, answer.question, lies - 1)
+  claim count_kind(transcript + [answer], lies)
+    == if answer.is_yes {
+      stay + count_kind(transcript, lies - 1) - come
+    } else {
+      count_kind(transcript, lies) - stay + come
+    }
+
+  answer_moves_numbers(range_list(1, highest + 1), transcript, answer, lies)
+  unfold survivors(transcript)
+  unfold survivors(transcript + [answer])
+}
+
+proof fn answer_moves_numbers(numbers: [Int], transcript: [Answer], answer: Answer, lies: Int) {
+  require 0 <= lies <= 3, every number in numbers { 1 <= number <= highest }
+  decreases numbers.size
+
+  spec before = numbers.filter(number => lies_about(transcript, number) <= 3)
+  spec after = numbers.filter(number => lies_about(transcript + [answer], number) <= 3)
+  spec stay =
+    before.count(number => lies_about(transcript, number) == lies and answer.question.has(number))
+  spec come = before.count(
+    number => lies_about(transcript, number) == lies - 1 and answer.question.has(number)
+  )
+  claim after.count(number => lies_about(transcript + [answer], number) == lies)
+    == if answer.is_yes {
+      stay + before.count(number => lies_about(transcript, number) == lies - 1) - come
+    } else {
+      before.count(number => lies_about(transcript, number) == lies) - stay + come
+    }
+
+  if numbers.last() is some(number) {
+    answer_moves_numbers(numbers[..numbers.size - 1], transcript, answer, lies)
+    prove lies_about(transcript + [answer], number)
+      == lies_about(transcript, number) + Int(answer.question.has(number) != answer.is_yes)
+  }
+}
+
+pub proof fn stays_on_course(transcript: [Answer], answer: Answer) {
+  require is_on_course(transcript), survivors(transcript).size != 1
+  require transcript.size < max_questions, holds_even_share(transcript, answer.question)
+  claim is_on_course(transcript + [answer])
+
+  has_a_question_left(transcript)
+  answer_moves_the_census(transcript, answer)
+  unfold is_on_course(transcript)
+  if rows.find_where(row => row.state == state_after(transcript)) is some(at) {
+    row_is_safe(at)
+    prove is_listed_at(state_after(transcript + [answer]), rows[at].next[0])
+      or is_listed_at(state_after(transcript + [answer]), rows[at].next[1])
+  }
+
+  unfold is_on_course(transcript + [answer])
+}
