@@ -6,7 +6,7 @@ import ./necklace { Block, beads, count_in, count_on, side_of, size_of }
 import ./proofs/strategy { is_on_course }
 import ./question { Number, Question, Range, highest }
 import ./transcript { Answer, false_answers, lies_about, survivors }
-import ./weights { census_after, max_questions, share_in }
+import ./weights { census_after, max_questions, share_in, splits_best }
 
 // `lies` has positions in the transcript.
 pub data Verdict { number: Int, lies: List<Int>, transcript: List<Answer> }
@@ -71,6 +71,12 @@ pub spec fn holds_even_share(transcript: [Answer], question: Question) -> Bool {
 pub fn next_question(candidates: Candidates) -> Question {
   proved require candidates.transcript.size < max_questions
   claim holds_even_share(candidates.transcript, result)
+  claim if is_on_course(candidates.transcript) and survivors(candidates.transcript).size != 1 {
+    splits_best(candidates.transcript, result)
+  } by {
+    strategy.no_question_is_more_even(candidates.transcript, result)
+  }
+
   claim result.is_in_order()
   claim never panics except ["deep recursion"]
   claim terminates

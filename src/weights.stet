@@ -48,8 +48,37 @@ pub spec fn count_inside(transcript: [Answer], question: Question, lies: Int) ->
     .count(number => lies_about(transcript, number) == lies and question.has(number))
 }
 
+// The ways to tell at most this many lies: the next answer is either true or one of them.
+pub spec fn ways(questions: Int, lies: Int) -> Int {
+  if lies < 0 { return 0 }
+  if questions <= 0 { return 1 }
+  ways(questions - 1, lies) + ways(questions - 1, lies - 1)
+}
+
+pub spec fn weight(transcript: [Answer]) -> Int {
+  left = 33 - transcript.size
+  count_kind(transcript, 0) * ways(left, 3)
+    + count_kind(transcript, 1) * ways(left, 2)
+    + count_kind(transcript, 2) * ways(left, 1)
+    + count_kind(transcript, 3) * ways(left, 0)
+}
+
+// How far apart the weights after a yes and after a no would be.
+pub spec fn imbalance(transcript: [Answer], question: Question) -> Int {
+  opaque
+  yes = weight(transcript + [Answer { question, is_yes: true }])
+  no = weight(transcript + [Answer { question, is_yes: false }])
+  max(yes - no, no - yes)
+}
+
+pub spec fn splits_best(transcript: [Answer], question: Question) -> Bool {
+  every other: Question {
+    imbalance(transcript, question) <= imbalance(transcript, other)
+  }
+}
+
 // choose[n][k] is the number of ways to pick k of n questions.
-const choose = pascals_triangle()
+pub const choose = pascals_triangle()
 
 fn pascals_triangle() -> [[Int; max_lies + 1]; max_questions + 1] {
   var rows = [[1, 0, 0, 0]; max_questions + 1]
@@ -63,8 +92,8 @@ fn pascals_triangle() -> [[Int; max_lies + 1]; max_questions + 1] {
 // Returns how many of each kind of survivor the next question should include.
 //
 // It settles the heaviest kind first, and lets each lighter kind make up for what's uneven so far.
-// That isn't the best split of every census, but it is of every one that a game can reach. The
-// tests go through all of those.
+// That isn't the best split of every census, but it is of every one that a game can reach, as
+// proofs/strategy.stet shows.
 pub fn even_share(census: Census, questions_left: QuestionsLeft) -> Census {
   require census.all(count => count >= 0)
   proved require every count in census { 0 <= count <= highest }

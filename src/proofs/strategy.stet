@@ -1,12 +1,15 @@
-// Why even shares leave exactly one number within 33 questions.
+// Why even shares leave exactly one number within 33 questions, and why none is more even.
 //
 // A question's share depends only on the census and the number of questions left, and so does the
 // census after each answer. Few such states can be reached, so the build lists them all. The
 // prover takes nothing in that list on trust: it works out each state's share, and checks that
 // neither answer leads off the list. Nothing here runs during a game.
-import ../question { highest }
+import ../question { Question, highest }
 import ../transcript { Answer, lies_about, survivors }
-import ../weights { Census, census_after, count_inside, count_kind, max_questions, share_in }
+import ../weights {
+  Census, QuestionsLeft, census_after, choose, count_inside, count_kind, imbalance, max_questions,
+  share_in, splits_best, ways,
+}
 import ../game { holds_even_share }
 
 data State { census: Census, questions_left: Int }
@@ -205,4 +208,102 @@ pub proof fn stays_on_course(transcript: [Answer], answer: Answer) {
   }
 
   unfold is_on_course(transcript + [answer])
+}
+
+// What these survivors add to the weight by agreeing with an answer.
+spec fn swing(questions_left: QuestionsLeft, a: Int, b: Int, c: Int, d: Int) -> Int {
+  swings = choose[questions_left - 1]
+  a * swings[3] + b * swings[2] + c * swings[1] + d * swings[0]
+}
+
+spec fn gap(state: State, a: Int, b: Int, c: Int, d: Int) -> Int {
+  require goes_on(state)
+
+  State { census, questions_left } = state
+  whole = swing(questions_left, census[0], census[1], census[2], census[3])
+  tilt = 2 * swing(questions_left, a, b, c, d) - whole
+  max(tilt, -tilt)
+}
+
+// Two shares' gaps differ by an even number, so one of 0 or 1 can't be bettered. The few states
+// that have a wider gap are small enough to try every share.
+spec fn is_most_even(state: State) -> Bool {
+  if not goes_on(state) { return true }
+  census = state.census
+  share = weights.greedy_share(census, state.questions_left)
+  chosen = gap(state, share[0], share[1], share[2], share[3])
+  chosen <= 1 or every a in 0..=census[0] {
+    every b in 0..=census[1] {
+      every c in 0..=census[2] {
+        every d in 0..=census[3] { chosen <= gap(state, a, b, c, d) }
+      }
+    }
+  }
+}
+
+proof fn row_is_most_even(at: Int) {
+  require 0 <= at < rows.size
+  claim is_most_even(rows[at].state) by { cases at }
+}
+
+proof fn choose_counts_exact_lies(questions: Int) {
+  require 0 <= questions < max_questions
+  decreases questions
+  claim ways(questions, 0) == choose[questions][0]
+  claim ways(questions, 1) - ways(questions, 0) == choose[questions][1]
+  claim ways(questions, 2) - ways(questions, 1) == choose[questions][2]
+  claim ways(questions, 3) - ways(questions, 2) == choose[questions][3]
+
+  if questions > 0 {
+    choose_counts_exact_lies(questions - 1)
+    row = choose[questions]
+    above = choose[questions - 1]
+    prove row[0] == above[0]
+        and row[1] == above[0] + above[1]
+        and row[2] == above[1] + above[2]
+        and row[3] == above[2] + above[3] by {
+      cases questions
+    }
+  }
+}
+
+proof fn imbalance_is_the_gap(transcript: [Answer], question: Question) {
+  require transcript.size < max_questions, goes_on(state_after(transcript))
+
+  spec inside = share_in(transcript, question)
+  claim imbalance(transcript, question)
+    == gap(state_after(transcript), inside[0], inside[1], inside[2], inside[3])
+
+  answer_moves_the_census(transcript, Answer { question, is_yes: true })
+  answer_moves_the_census(transcript, Answer { question, is_yes: false })
+  choose_counts_exact_lies(max_questions - 1 - transcript.size)
+  unfold imbalance(transcript, question)
+}
+
+proof fn other_is_no_more_even(transcript: [Answer], question: Question, other: Question) {
+  require is_on_course(transcript), survivors(transcript).size != 1
+  require transcript.size < max_questions, holds_even_share(transcript, question)
+  claim imbalance(transcript, question) <= imbalance(transcript, other)
+
+  has_a_question_left(transcript)
+  imbalance_is_the_gap(transcript, question)
+  imbalance_is_the_gap(transcript, other)
+  state = state_after(transcript)
+  share = weights.greedy_share(state.census, state.questions_left)
+  prove imbalance(transcript, question) == gap(state, share[0], share[1], share[2], share[3])
+  unfold is_on_course(transcript)
+  if rows.find_where(row => row.state == state) is some(at) { row_is_most_even(at) }
+  prove is_most_even(state)
+}
+
+pub proof fn no_question_is_more_even(transcript: [Answer], question: Question) {
+  require is_on_course(transcript), survivors(transcript).size != 1
+  require transcript.size < max_questions, holds_even_share(transcript, question)
+  claim splits_best(transcript, question)
+
+  prove every other: Question {
+    imbalance(transcript, question) <= imbalance(transcript, other)
+  } by {
+    other_is_no_more_even(transcript, question, other)
+  }
 }
