@@ -13,6 +13,25 @@ pub data Verdict { number: Int, lies: List<Int>, transcript: List<Answer> }
 
 // Asks questions until only one number is left. `ask` returns true for a yes.
 pub fn play<E>(ask: fn(Question, Candidates) -> Bool fails E) -> Verdict {
+  // The transcript is just what `ask` was given and what it returned, in order. Each question comes
+  // with the candidates for the answers so far.
+  claim if succeeds { is_all_that_was_said(result.transcript) }
+  claim before put_question(_, candidates, _) { is_all_that_was_said(candidates.transcript) }
+
+  // It asks while several numbers are left, and only what `next_question` chose.
+  claim before put_question(question, candidates, _) {
+    candidates.transcript.size < 33
+      and survivors(candidates.transcript).size > 1
+      and last next_question(source) returned chosen
+      and source == candidates
+      and chosen == question
+  }
+
+  claim before put_question(question, candidates, _) {
+    splits_best(candidates.transcript, question) and question.is_in_order()
+  }
+
+  claim fails == (put_question failed _)
   claim if succeeds {
     result.transcript.size <= 33 and 1 <= result.number <= highest
   }
@@ -41,10 +60,12 @@ pub fn play<E>(ask: fn(Question, Candidates) -> Bool fails E) -> Verdict {
     invariant candidates.transcript.size == asked and asked < max_questions
     invariant is_on_course(candidates.transcript) and survivors(candidates.transcript).size != 1
 
-    question = next_question(candidates)
-    is_yes = ask(question, candidates)
-    proof strategy.stays_on_course(candidates.transcript, Answer { question, is_yes })
-    candidates.record(Answer { question, is_yes })
+    invariant survivors(candidates.transcript).size > 1
+    invariant is_all_that_was_said(candidates.transcript) and put_question never failed
+
+    answer = put_question(next_question(candidates), candidates, ask)
+    proof strategy.stays_on_course(candidates.transcript, answer)
+    candidates.record(answer)
     if candidates.sole_survivor() is some(number) {
       lies = false_answers(candidates.transcript, number)
       return Verdict { number, lies, transcript: candidates.transcript }
@@ -54,6 +75,22 @@ pub fn play<E>(ask: fn(Question, Candidates) -> Bool fails E) -> Verdict {
   }
 
   panic("the weights leave one number within {max_questions} questions")
+}
+
+// Claims can't name the calls of a closure, so every call of `ask` goes through this.
+fn put_question<E>(
+  take question: Question,
+  candidates: Candidates,
+  ask: fn(Question, Candidates) -> Bool fails E,
+) -> Answer {
+  claim if succeeds { result.question == old question }
+
+  is_yes = ask(question, candidates)
+  Answer { question, is_yes }
+}
+
+spec fn is_all_that_was_said(transcript: [Answer]) -> Bool {
+  put_question.calls.map(call => call.result) == transcript.map(answer => some(answer))
 }
 
 // The question holds the even share of the survivors, or else all but that share.

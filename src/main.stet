@@ -4,8 +4,10 @@
 import cli
 import io
 import system
+import ./candidates { Candidates }
 import ./game { Verdict }
 import ./liar { Tactic }
+import ./question { Question }
 import ./self_play
 import ./voice
 
@@ -37,6 +39,18 @@ fn read_line() -> List<u8>? {
 
 // Asks again until it understands, so that a typing mistake never counts as an answer.
 fn read_answer() -> Bool {
+  claim if succeeds {
+    last io.read_stdin_line returned some(line)
+      and voice.parse_reply(line) == if result { :yes } else { :no }
+  }
+
+  // It never passes over a reply that it understands.
+  claim before io.read_stdin_line(_) {
+    every io.read_stdin_line(_) returned line {
+      line is some(typed) and voice.parse_reply(typed) is none
+    }
+  }
+
   claim if has_io_failed() { fails io.Error }
 
   loop {
@@ -48,6 +62,18 @@ fn read_answer() -> Bool {
       none => io.write_stdout(voice.not_understood)
     }
   }
+}
+
+fn ask_person(remark: Str, question: Question, candidates: Candidates) -> Bool {
+  claim before read_answer {
+    last io.write_stdout(shown) returned _ and shown.ends_with(voice.ask(question, candidates))
+  }
+
+  claim read_answer.calls.size <= 1
+  claim if succeeds { last read_answer returned is_yes and is_yes == result }
+
+  io.write_stdout(remark + voice.ask(question, candidates))
+  read_answer()
 }
 
 // It's easy to misread a range, and so to tell a fourth lie without knowing it.
@@ -70,13 +96,23 @@ fn hear_appeal(verdict: Verdict) {
 fn play_with_person() {
   // Whatever is typed, she never runs out of questions or of numbers.
   claim never panics except ["deep recursion"]
-  claim if has_io_failed() { fails io.Error }
+
+  // What's recorded is the question that was just shown and the reply that was just read.
+  claim before Candidates.record(_, answer) {
+    last ask_person(_, shown, _) returned is_yes
+      and shown == answer.question
+      and is_yes == answer.is_yes
+  }
+
+  // No reply is lost.
+  claim before ask_person(_, _, _) {
+    after ask_person(_, _, _) returned _ { Candidates.record called }
+  }
 
   io.write_stdout(voice.greeting())
   var banter = voice.Banter.new()
   verdict = game.play((question, candidates) => {
-    io.write_stdout(banter.remark(candidates) + voice.ask(question, candidates))
-    read_answer()
+    ask_person(banter.remark(candidates), question, candidates)
   }) catch Unfinished.walked_away {
     io.write_stdout(voice.farewell)
     return

@@ -129,7 +129,7 @@ proof fn kinds_add_up(numbers: [Int], transcript: [Answer]) {
 
 pub proof fn has_a_question_left(transcript: [Answer]) {
   require is_on_course(transcript), survivors(transcript).size != 1
-  claim transcript.size < max_questions
+  claim transcript.size < max_questions and survivors(transcript).size > 1
   claim goes_on(state_after(transcript))
 
   unfold is_on_course(transcript)
