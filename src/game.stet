@@ -1,12 +1,12 @@
 // One whole game, against a person or a simulated liar.
-part proofs/game
+part proofs/game, proofs/positions
 
 import ./candidates { Candidates, Run, numbers_in, runs_list_the_survivors }
-import ./necklace { Block, beads, count_in, count_on, side_of, size_of }
+import ./necklace { Block, beads, count_in, count_on, gives, side_of, size_of }
 import ./proofs/strategy { is_on_course }
 import ./question { Number, Question, Range, highest }
 import ./transcript { Answer, false_answers, lies_about, survivors }
-import ./weights { census_after, max_questions, share_in, splits_best }
+import ./weights { QuestionsLeft, census_after, max_questions, share_in, splits_best }
 
 // `lies` has positions in the transcript.
 pub data Verdict { number: Int, lies: List<Int>, transcript: List<Answer> }
@@ -120,39 +120,42 @@ pub fn next_question(candidates: Candidates) -> Question {
 
   proof runs_list_the_survivors(candidates)
   proof survivors_are_in_order(candidates.transcript)
-  runs = candidates.runs
-  questions_left = max_questions - candidates.transcript.size
-  blocks = blocks_of(runs)
-  proof blocks_match_the_transcript(candidates, blocks)
+  blocks = blocks_of(candidates.runs)
+  cuts = cuts_for(blocks, max_questions - candidates.transcript.size)
+  question = question_between(candidates.runs, cuts)
+  proof question_holds_a_side(candidates, blocks, cuts, question)
+  question
+}
+
+// Returns an even number of cuts, which set the even share apart from the rest.
+fn cuts_for(blocks: [Block], questions_left: QuestionsLeft) -> List<Int> {
+  proved require size_of(blocks) <= highest
+  spec share = weights.even_share(necklace.census_of(blocks), questions_left)
+  claim gives(blocks, result, 0, share) or gives(blocks, result, 1, share)
+  claim is_rising(result) and result.size % 2 == 0
+  claim every cut in result { 0 < cut <= size_of(blocks) }
+  claim never panics except ["deep recursion"]
+  claim terminates
+
   census = necklace.census_of(blocks)
-  prove census == census_after(candidates.transcript)
   var cuts = necklace.fewest_cuts(blocks, weights.even_share(census, questions_left))
   spec inner_cuts = cuts
 
   // Asking about the rest is as good as asking about the share. So it always asks about the second
   // piece, the fourth and so on, which are never more than the others.
+  proof kinds_fill_the_row(blocks)
   prove census.sum() == size_of(blocks)
   prove every count in census { count >= 0 }
   if cuts.size % 2 == 1 { cuts.push(census.sum()) }
-  question = question_between(runs, cuts)
-  prove every rank in 0..size_of(blocks) { side_of(cuts, rank) == side_of(inner_cuts, rank) }
   prove every lies in 0..=3 {
-    share_in(candidates.transcript, question)[lies] == count_on(beads(blocks), inner_cuts, 1, lies)
-      and count_on(beads(blocks), inner_cuts, 0, lies)
-          + count_on(beads(blocks), inner_cuts, 1, lies)
-        == census[lies]
+    count_on(beads(blocks), cuts, 0, lies) == count_on(beads(blocks), inner_cuts, 0, lies)
+      and count_on(beads(blocks), cuts, 1, lies) == count_on(beads(blocks), inner_cuts, 1, lies)
   } by {
-    sides_match_the_question(
-      survivors(candidates.transcript),
-      beads(blocks),
-      inner_cuts,
-      candidates.transcript,
-      question,
-      lies,
-    )
+    necklace.later_cuts_change_nothing(beads(blocks), inner_cuts, cuts, 0, lies)
+    necklace.later_cuts_change_nothing(beads(blocks), inner_cuts, cuts, 1, lies)
   }
 
-  question
+  cuts
 }
 
 // Has a range from the first cut to the second, from the third to the fourth, and so on.
@@ -181,13 +184,13 @@ fn question_between(runs: [Run], cuts: [Int]) -> Question {
 // Closes the gaps that dropped numbers have left, which joins some runs of the same kind.
 pub fn blocks_of(runs: [Run]) -> List<Block> {
   proved require numbers_in(runs).size <= highest
-  claim beads(result) == kinds_in(runs)
+  claim beads(result) == kinds_in(runs) and are_joined(result)
   claim never panics
 
   var blocks = List<Block>()
   blocks.reserve(runs.size)
   for at, run in runs {
-    invariant beads(blocks) == kinds_in(runs[..at])
+    invariant beads(blocks) == kinds_in(runs[..at]) and are_joined(blocks)
 
     proof numbers_start_with(runs, at + 1)
     spec before = blocks

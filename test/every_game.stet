@@ -2,6 +2,8 @@
 //
 // There are billions of games, but the sphinx's choices depend only on the turn and on the order of
 // the survivors' kinds. Games that agree on those go on alike, so one of them stands for the rest.
+// That's proved in src/proofs/positions.stet, and `game.play` is proved to ask what this walk does.
+// The limit of three ranges rests on this walk. Its other checks back up the proofs.
 import /src/candidates { Candidates, Run, runs_list_the_survivors }
 import /src/game
 import /src/necklace

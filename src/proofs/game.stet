@@ -82,9 +82,6 @@ proof fn blocks_match_the_transcript(candidates: Candidates, blocks: [Block]) {
     beads_are_counted(blocks, lies)
   }
 
-  claim count_in(blocks, 0) + count_in(blocks, 1) + count_in(blocks, 2) + count_in(blocks, 3)
-    == size_of(blocks)
-
   runs_list_the_survivors(candidates)
   kinds_are_counted(candidates.runs, candidates.transcript)
 }
@@ -142,5 +139,36 @@ proof fn sides_match_the_question(
   if numbers.size > 0 {
     rank = numbers.size - 1
     sides_match_the_question(numbers[..rank], row[..rank], cuts, transcript, question, lies)
+  }
+}
+
+proof fn kinds_fill_the_row(blocks: [Block]) {
+  claim count_in(blocks, 0) + count_in(blocks, 1) + count_in(blocks, 2) + count_in(blocks, 3)
+    == size_of(blocks)
+}
+
+// The question is about just the survivors in the second piece, the fourth and so on.
+spec fn follows(question: Question, cuts: [Int], transcript: [Answer]) -> Bool {
+  every rank, number in survivors(transcript) { question.has(number) == (side_of(cuts, rank) == 1) }
+}
+
+proof fn question_holds_a_side(
+  candidates: Candidates,
+  blocks: [Block],
+  cuts: [Int],
+  question: Question,
+) {
+  spec transcript = candidates.transcript
+
+  require beads(blocks) == kinds_in(candidates.runs), follows(question, cuts, transcript)
+
+  claim every lies in 0..=3 {
+    census_after(transcript)[lies] == count_in(blocks, lies)
+      and share_in(transcript, question)[lies] == count_on(beads(blocks), cuts, 1, lies)
+      and count_on(beads(blocks), cuts, 0, lies) + count_on(beads(blocks), cuts, 1, lies)
+        == count_in(blocks, lies)
+  } by {
+    blocks_match_the_transcript(candidates, blocks)
+    sides_match_the_question(survivors(transcript), beads(blocks), cuts, transcript, question, lies)
   }
 }

@@ -79,7 +79,7 @@ proof fn later_blocks_give_the_same(a: Search, b: Search, at: Int) {
   if at < a.blocks.size { later_blocks_give_the_same(a, b, at + 1) }
 }
 
-proof fn later_cuts_change_nothing(row: [Int], cuts: [Int], more: [Int], side: Int, lies: Int) {
+pub proof fn later_cuts_change_nothing(row: [Int], cuts: [Int], more: [Int], side: Int, lies: Int) {
   require cuts.is_prefix_of(more), every i in cuts.size..more.size { more[i] >= row.size }
   decreases row.size
   claim count_on(row, more, side, lies) == count_on(row, cuts, side, lies)
