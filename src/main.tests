@@ -22,23 +22,30 @@ fn is_among(ranges: [(Int, Int)], number: Int) -> Bool {
 // A question as the player read it, and what they typed.
 data Note { ranges: List<(Int, Int)>, said_yes: Bool }
 
-// Counts the numbers that contradict at most three notes. One number stands for all of those
-// between the same two edges.
-fn still_standing(notes: [Note]) -> Int {
+// Item i counts the numbers that contradict i notes. One number stands for all of those between the
+// same two edges.
+fn count_survivors(notes: [Note]) -> [Int; 4] {
   var edges: List<Int> = [1, 1_000_001]
   for note in notes {
     for (first, last) in note.ranges { edges.extend([first, last + 1]) }
   }
 
   edges.sort()
-  var standing = 0
+  var counts = [0; 4]
   for at in 1..edges.size {
-    lies = notes.count(note => is_among(note.ranges, edges[at - 1]) != note.said_yes)
-    if lies <= 3 { standing += edges[at] - edges[at - 1] }
+    lies = count_false(notes, edges[at - 1])
+    if lies <= 3 { counts[lies] += edges[at] - edges[at - 1] }
   }
 
-  standing
+  counts
 }
+
+fn count_false(notes: [Note], number: Int) -> Int {
+  notes.count(note => is_among(note.ranges, number) != note.said_yes)
+}
+
+// The nth of these says that the player has told at least n lies.
+const accusations: List<Text> = ["You have lied to me", "That is two lies", "Three lies are spent"]
 
 // Says what she should list as false of a number, going by the player's own notes.
 fn false_notes(notes: [Note], number: Int) -> Text {
@@ -60,7 +67,7 @@ fn false_notes(notes: [Note], number: Int) -> Text {
 // `told` has the numbers of the questions that were answered falsely.
 data Played { told: List<Int>, notes: List<Note> }
 
-// Plays until the verdict, and checks each question's heading on the way.
+// Plays until the verdict, and checks each heading and accusation on the way.
 fn play_to_verdict(sphinx: HostProcess, secret: Int, lie_at: [Int]) -> Played {
   var told = List<Int>(), notes = List<Note>()
   for turn in 1..=34 {
@@ -69,12 +76,19 @@ fn play_to_verdict(sphinx: HostProcess, secret: Int, lie_at: [Int]) -> Played {
     })
 
     screen = sphinx.stdout()
-    standing = still_standing(notes)
+    counts = count_survivors(notes)
+    standing = counts.sum()
     expect screen.contains("Your number is") == (standing == 1)
     if standing == 1 { return Played { told, notes } }
 
     expect screen.lines().last_where(line => line.starts_with("Question "))
       == "Question {turn} ({standing.with_commas()} numbers still stand)"
+
+    // She accuses the player once of each lie that no number could explain away, and never wrongly.
+    for at, accusation in accusations {
+      expect screen.count(accusation) == Int(counts[..at + 1].sum() == 0)
+      if screen.contains(accusation) { expect told.size > at }
+    }
 
     if lie_at.has(turn) { told.push(turn) }
     ranges = last_question(screen)
@@ -122,6 +136,50 @@ test "a player who lied four times is shown all four" with scenarios {
     (_, some(appeal)) = sphinx.stdout().cut_text(voice.not_a_number) else panic("0 was accepted")
     expect appeal.contains("Then you lied 4 times") and called_false(appeal) == told
     expect appeal.ends_with("three:\n{false_notes(notes, 271_828)}\nShe eats you.\n")
+  })
+}
+
+test "a question with three ranges is shown whole, and listed whole if the answer was false"
+    with scenarios {
+  with_tool(() => {
+    sphinx = start_command("")
+    secret = 337_955
+    Played { told, notes } = play_to_verdict(sphinx, secret, [21, 27, 30])
+    expect told.any(turn => notes[turn - 1].ranges.size == 3)
+    expect sphinx.stdout().contains("Your number is {secret.with_commas()}.\n")
+    expect sphinx.stdout().ends_with("{false_notes(notes, secret)}{voice.invite_appeal}> ")
+  })
+}
+
+test "an appeal for any other number is shown all that was false of it" (
+  secret: Number,
+  claimed: Number,
+) with scenarios {
+  if claimed == secret { return }
+  with_tool(() => {
+    sphinx = start_command("")
+    notes = play_to_verdict(sphinx, secret, []).notes
+    sphinx.type_text("{claimed}\n")
+    expect sphinx.wait_for_exit(1s) == 0
+    lies = count_false(notes, claimed)
+    expect lies > 3
+      and sphinx.stdout().ends_with(
+        "> \nThen you lied {lies} times, and the sphinx allows three:\n{false_notes(notes, claimed)}\nShe eats you.\n"
+      )
+  })
+}
+
+test "she gives the rules before the first question" with scenarios {
+  with_tool(() => {
+    (rules, _) = run_command("", input: "q\n").stdout.cut_text("Question 1 ")
+    expect rules.contains(
+      each(
+        "from 1 to 1,000,000,",
+        "33 questions at most",
+        "lie to me three times",
+        "includes both of its ends",
+      )
+    )
   })
 }
 
@@ -188,5 +246,15 @@ test "self-play takes a count, a liar and a seed" with scenarios {
     expect run_command("self-play --games 1").stdout.contains("in 1 of 1 game.")
     expect run_command("self-play --games 0").exit_code == 2
     expect run_command("self-play --liar nobody").exit_code == 2
+  })
+}
+
+test "self-play draws a new seed each time, and sets every liar to play" with scenarios {
+  with_tool(() => {
+    first = run_command("self-play --games 6").stdout
+    second = run_command("self-play --games 6").stdout
+    expect first.cut_text("--seed ").1 != second.cut_text("--seed ").1
+    seed = first.cut_text("--seed ").1?.trim_suffix(".\n").to_u64() else panic("no seed")
+    expect first.starts_with(self_play.report(self_play.run(Tactic.all, 6, seed)))
   })
 }
