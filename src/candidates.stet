@@ -56,7 +56,6 @@ pub fn Candidates.record(edit self, take answer: Answer) {
   runs.reserve(@runs.size + 2 * answer.question.ranges.size)
   for at, run in @runs {
     invariant is_in_order(runs)
-    invariant every kept in runs { is_counted(kept, after) }
     invariant every kept in runs { at > 0 and kept.range.last <= @runs[at - 1].range.last }
     invariant every number in 1..=highest {
       if covers(@runs[..at], number) and lies_about(after, number) <= 3 { covers(runs, number) }

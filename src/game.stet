@@ -192,11 +192,8 @@ pub fn blocks_of(runs: [Run]) -> List<Block> {
   for at, run in runs {
     invariant beads(blocks) == kinds_in(runs[..at]) and are_joined(blocks)
 
-    proof numbers_start_with(runs, at + 1)
-    spec before = blocks
     if edit blocks.last() is some(previous) and previous.lies == run.lies {
       previous.size += run.range.size()
-      prove blocks[..blocks.size - 1] == before[..before.size - 1]
     } else {
       blocks.push(Block { size: run.range.size(), lies: run.lies })
     }

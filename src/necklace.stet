@@ -72,13 +72,7 @@ pub fn census_of(blocks: [Block]) -> Census {
   claim never panics
 
   var census = [0; max_lies + 1]
-  for at, block in blocks {
-    invariant every lies in 0..=max_lies { census[lies] == count_in(blocks[..at], lies) }
-
-    prove size_of(blocks[..at + 1]) <= size_of(blocks)
-    census[block.lies] += block.size
-  }
-
+  for block in blocks { census[block.lies] += block.size }
   census
 }
 
@@ -112,7 +106,6 @@ pub fn fewest_cuts(blocks: [Block], share: Census) -> List<Int> {
   // Two cuts for each block allow any division at all.
   spec start = search
   for cuts in 0..2 * blocks.size + 1 {
-    invariant search.blocks == blocks and search.placements.size == blocks.size
     invariant search.room == start.room and search.has_split == start.has_split
     invariant cuts <= 2 * blocks.size
 
@@ -209,12 +202,10 @@ fn Search.cuts(self) -> List<Int> {
         == given_from(self, 0, lies)
     }
 
-    prove size_of(@blocks[..at + 1]) <= size_of(@blocks)
     spec earlier = cuts
     Placement { side, is_split } = @placements[at]
     if at > 0 and side != last_side { cuts.push(before) }
     spec leading = cuts
-    prove (leading.size + first_side(self)) % 2 == side
     if is_split { cuts.push(before + 1 + @room[side][block.lies]) }
     spec head = if is_split { 1 + @room[side][block.lies] } else { Int(block.size) }
     prove every lies in 0..=max_lies {

@@ -104,6 +104,7 @@ pub fn even_share(census: Census, questions_left: QuestionsLeft) -> Census {
   var share = [0; max_lies + 1]
   var tilt = 0  // This is the weight after a yes, less the weight after a no.
   for lies, count in census {
+    // No swing is over 5,000, so nothing here overflows.
     invariant -lies * 5000 * highest <= tilt <= lies * 5000 * highest
     invariant tilt == tilt_before(census, questions_left, lies)
     invariant every kind in 0..=max_lies {
@@ -117,7 +118,7 @@ pub fn even_share(census: Census, questions_left: QuestionsLeft) -> Census {
 
     // A survivor weighs this much more after an answer that it agrees with than after the other.
     swing = choose[questions_left - 1][max_lies - lies]
-    prove 0 <= swing <= 5000 by { cases questions_left }
+    prove 0 <= swing <= 5000
     if swing == 0 { continue }
 
     nearest_to_level = ((count + 1) * swing - tilt).floor_div(2 * swing)

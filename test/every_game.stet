@@ -4,7 +4,7 @@
 // the survivors' kinds. Games that agree on those go on alike, so one of them stands for the rest.
 // That's proved in src/proofs/positions.stet, and `game.play` is proved to ask what this walk does.
 // The limit of three ranges rests on this walk. Its other checks back up the proofs.
-import /src/candidates { Candidates, Run, runs_list_the_survivors }
+import /src/candidates { Candidates, Run }
 import /src/game
 import /src/necklace
 import /src/question { Question }
@@ -19,7 +19,6 @@ fn Walk.visit(edit self, candidates: Candidates) {
   asked = candidates.transcript.size
   if asked >= 33 { panic("33 questions weren't enough") }
 
-  proof runs_list_the_survivors(candidates)
   blocks = game.blocks_of(candidates.runs)
   var position = blocks.map(block => u32(4 * block.size + block.lies))
   position.push(u32(asked))

@@ -38,10 +38,7 @@ proof fn survivors_below_are_in_order(transcript: [Answer], end: Int) {
   spec below = range_list(1, end).filter(number => lies_about(transcript, number) <= 3)
   claim is_rising(below) and every number in below { number < end }
 
-  if end > 1 {
-    survivors_below_are_in_order(transcript, end - 1)
-    range_list_join(1, end - 1, end)
-  }
+  if end > 1 { survivors_below_are_in_order(transcript, end - 1) }
 }
 
 proof fn kinds_are_counted(runs: [Run], transcript: [Answer]) {
@@ -61,11 +58,7 @@ proof fn beads_are_counted(blocks: [Block], lies: Int) {
   decreases blocks.size
   claim beads(blocks).count(bead => bead == lies) == count_in(blocks, lies)
 
-  if blocks.last() is some(last) {
-    beads_are_counted(blocks[..blocks.size - 1], lies)
-    prove range_list(0, last.size).map(_ => Int(last.lies)).count(bead => bead == lies)
-      == if last.lies == lies { Int(last.size) } else { 0 }
-  }
+  if blocks.last() is some(last) { beads_are_counted(blocks[..blocks.size - 1], lies) }
 }
 
 proof fn blocks_match_the_transcript(candidates: Candidates, blocks: [Block]) {
@@ -76,9 +69,6 @@ proof fn blocks_match_the_transcript(candidates: Candidates, blocks: [Block]) {
   claim every lies in 0..=3 {
     count_in(blocks, lies) == weights.count_kind(transcript, lies)
   } by {
-    runs_list_the_survivors(candidates)
-    kinds_are_counted(candidates.runs, transcript)
-    prove beads(blocks) == survivors(transcript).map(number => lies_about(transcript, number))
     beads_are_counted(blocks, lies)
   }
 
@@ -107,9 +97,6 @@ proof fn ranges_follow_the_cuts(numbers: [Int], cuts: [Int], ranges: [Range], ra
 
   passed_cuts_come_first(cuts, rank)
   passed = cuts.count(cut => cut <= rank)
-  prove every i, range in ranges {
-    (range.first <= numbers[rank] <= range.last) == (cuts[2 * i] <= rank < cuts[2 * i + 1])
-  }
 
   prove if passed % 2 == 1 {
     ranges[passed / 2].first <= numbers[rank] <= ranges[passed / 2].last

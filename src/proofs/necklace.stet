@@ -88,7 +88,6 @@ pub proof fn later_cuts_change_nothing(row: [Int], cuts: [Int], more: [Int], sid
     later_cuts_change_nothing(row[..row.size - 1], cuts, more, side, lies)
     prove more == cuts + more[cuts.size..]
     count_join(cuts, more[cuts.size..], cut => cut <= row.size - 1)
-    count_range(more[cuts.size..], cut => cut <= row.size - 1)
   }
 }
 
@@ -124,8 +123,5 @@ proof fn block_is_divided(
     block_is_divided(row, block, size - 1, leading, cuts, head, side, lies)
     rank = row.size + size - 1
     prove leading.count(cut => cut <= rank) == leading.size
-    prove cuts.count(cut => cut <= rank) == leading.size + Int(size > head)
-    prove (row + range_list(0, size).map(_ => Int(block.lies)))[..rank]
-      == row + range_list(0, size - 1).map(_ => Int(block.lies))
   }
 }

@@ -40,7 +40,6 @@ pub proof fn games_go_on_alike(
   claim are_at_same_position(next_a, next_b)
 
   runs_list_the_survivors(a)
-  runs_list_the_survivors(b)
   same_position_means_same_blocks(a, b)
   cuts = cuts_for(blocks_of(a.runs), max_questions - a.transcript.size)
   question_follows_the_cuts(a)
@@ -72,11 +71,9 @@ proof fn beads_decide_the_blocks(a: [Block], b: [Block]) {
   claim a == b
 
   last_block_is_the_last_stretch(a)
-  last_block_is_the_last_stretch(b)
   if a.last() is some(last_a) and b.last() is some(last_b) {
-    prove last_a.lies == last_b.lies
-    prove last_a.size == last_b.size
-    prove beads(a[..a.size - 1]) == beads(a)[..beads(a).size - last_a.size]
+    // Each last block is the row's last stretch of one kind, so they're the same.
+    prove last_a == last_b by { last_block_is_the_last_stretch(b) }
     beads_decide_the_blocks(a[..a.size - 1], b[..b.size - 1])
   }
 }
@@ -92,8 +89,6 @@ proof fn last_block_is_the_last_stretch(blocks: [Block]) {
       and (start == 0 or row[start - 1] != last.lies)
       and every rank in start..row.size { row[rank] == last.lies }
   }
-
-  unfold beads(blocks) 2
 }
 
 spec fn row_after(row: [Int], cuts: [Int], is_yes: Bool) -> [Int] {
@@ -108,7 +103,6 @@ proof fn cuts_decide_the_next_row(now: Candidates, cuts: [Int], answer: Answer, 
     kinds_in(next.runs) == row_after(kinds_in(now.runs), cuts, answer.is_yes)
   } by {
     runs_list_the_survivors(now)
-    runs_list_the_survivors(next)
     kinds_are_counted(now.runs, now.transcript)
     kinds_are_counted(next.runs, next.transcript)
     numbers_follow_the_row(
@@ -121,10 +115,6 @@ proof fn cuts_decide_the_next_row(now: Candidates, cuts: [Int], answer: Answer, 
     the_dropped_stay_dropped(range_list(1, highest + 1), now.transcript, answer)
     unfold survivors(now.transcript)
     unfold survivors(next.transcript)
-    prove survivors(next.transcript) == survivors(now.transcript)
-      .filter(number => lies_about(now.transcript + [answer], number) <= 3)
-    prove kinds_in(next.runs)
-      == survivors(next.transcript).map(number => lies_about(now.transcript + [answer], number))
   }
 }
 
@@ -163,7 +153,5 @@ proof fn numbers_follow_the_row(
   if numbers.last() is some(number) {
     rank = numbers.size - 1
     numbers_follow_the_row(numbers[..rank], row[..rank], cuts, transcript, answer)
-    prove lies_about(transcript + [answer], number)
-      == lies_about(transcript, number) + Int(answer.question.has(number) != answer.is_yes)
   }
 }

@@ -100,31 +100,13 @@ pub proof fn starts_on_course(transcript: [Answer]) {
   filter_all(range_list(1, highest + 1), number => lies_about(transcript, number) <= 3)
   unfold survivors(transcript)
   prove every number in survivors(transcript) { lies_about(transcript, number) == 0 }
-  prove count_kind(transcript, 0) == highest
-  prove state_after(transcript) == start
-  prove rows[0].state == start
-  unfold is_on_course(transcript)
+
+  // So the game begins at the first row.
+  prove state_after(transcript) == rows[0].state
 }
 
 proof fn census_adds_up(transcript: [Answer]) {
   claim standing(census_after(transcript)) == survivors(transcript).size
-
-  kinds_add_up(survivors(transcript), transcript)
-}
-
-proof fn kinds_add_up(numbers: [Int], transcript: [Answer]) {
-  require every number in numbers {
-    1 <= number <= highest and 0 <= lies_about(transcript, number) <= 3
-  }
-
-  decreases numbers.size
-  claim numbers.count(number => lies_about(transcript, number) == 0)
-      + numbers.count(number => lies_about(transcript, number) == 1)
-      + numbers.count(number => lies_about(transcript, number) == 2)
-      + numbers.count(number => lies_about(transcript, number) == 3)
-    == numbers.size
-
-  if numbers.size > 0 { kinds_add_up(numbers[..numbers.size - 1], transcript) }
 }
 
 pub proof fn has_a_question_left(transcript: [Answer]) {
@@ -132,7 +114,6 @@ pub proof fn has_a_question_left(transcript: [Answer]) {
   claim transcript.size < max_questions and survivors(transcript).size > 1
   claim goes_on(state_after(transcript))
 
-  unfold is_on_course(transcript)
   if rows.find_where(row => row.state == state_after(transcript)) is some(at) { row_is_safe(at) }
   census_adds_up(transcript)
 }
@@ -201,13 +182,7 @@ pub proof fn stays_on_course(transcript: [Answer], answer: Answer) {
   has_a_question_left(transcript)
   answer_moves_the_census(transcript, answer)
   unfold is_on_course(transcript)
-  if rows.find_where(row => row.state == state_after(transcript)) is some(at) {
-    row_is_safe(at)
-    prove is_listed_at(state_after(transcript + [answer]), rows[at].next[0])
-      or is_listed_at(state_after(transcript + [answer]), rows[at].next[1])
-  }
-
-  unfold is_on_course(transcript + [answer])
+  if rows.find_where(row => row.state == state_after(transcript)) is some(at) { row_is_safe(at) }
 }
 
 // What these survivors add to the weight by agreeing with an answer.
@@ -259,11 +234,9 @@ proof fn choose_counts_exact_lies(questions: Int) {
     row = choose[questions]
     above = choose[questions - 1]
     prove row[0] == above[0]
-        and row[1] == above[0] + above[1]
-        and row[2] == above[1] + above[2]
-        and row[3] == above[2] + above[3] by {
-      cases questions
-    }
+      and row[1] == above[0] + above[1]
+      and row[2] == above[1] + above[2]
+      and row[3] == above[2] + above[3]
   }
 }
 
@@ -277,7 +250,6 @@ proof fn imbalance_is_the_gap(transcript: [Answer], question: Question) {
   answer_moves_the_census(transcript, Answer { question, is_yes: true })
   answer_moves_the_census(transcript, Answer { question, is_yes: false })
   choose_counts_exact_lies(max_questions - 1 - transcript.size)
-  unfold imbalance(transcript, question)
 }
 
 proof fn other_is_no_more_even(transcript: [Answer], question: Question, other: Question) {
@@ -293,7 +265,6 @@ proof fn other_is_no_more_even(transcript: [Answer], question: Question, other: 
   prove imbalance(transcript, question) == gap(state, share[0], share[1], share[2], share[3])
   unfold is_on_course(transcript)
   if rows.find_where(row => row.state == state) is some(at) { row_is_most_even(at) }
-  prove is_most_even(state)
 }
 
 pub proof fn no_question_is_more_even(transcript: [Answer], question: Question) {
