@@ -31,6 +31,7 @@ pub fn play<E>(ask: fn(Question, Candidates) -> Bool fails E) -> Verdict {
     splits_best(candidates.transcript, question) and question.is_in_order()
   }
 
+  // Only the player can stop a game short of its verdict.
   claim fails == (put_question failed _)
   claim if succeeds {
     result.transcript.size <= 33 and 1 <= result.number <= highest
@@ -57,10 +58,9 @@ pub fn play<E>(ask: fn(Question, Candidates) -> Bool fails E) -> Verdict {
   var candidates = Candidates.new()
   proof strategy.starts_on_course(candidates.transcript)
   for asked in 0..max_questions {
+    // This holds when the loop finishes too, so no player can reach the panic below.
     invariant candidates.transcript.size == asked and asked < max_questions
-    invariant is_on_course(candidates.transcript) and survivors(candidates.transcript).size != 1
-
-    invariant survivors(candidates.transcript).size > 1
+    invariant is_on_course(candidates.transcript) and survivors(candidates.transcript).size > 1
     invariant is_all_that_was_said(candidates.transcript) and put_question never failed
 
     answer = put_question(next_question(candidates), candidates, ask)

@@ -97,6 +97,13 @@ fn play_with_person() {
   // Whatever is typed, she never runs out of questions or of numbers.
   claim never panics except ["deep recursion"]
 
+  // It gets to the verdict, unless the player leaves or the input or the output breaks.
+  claim if succeeds {
+    voice.pronounce called or read_answer failed Unfinished.walked_away
+  }
+
+  claim if fails { has_io_failed() or read_answer failed Unfinished.input_ended }
+
   // What's recorded is the question that was just shown and the reply that was just read.
   claim before Candidates.record(_, answer) {
     last ask_person(_, shown, _) returned is_yes

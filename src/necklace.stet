@@ -103,8 +103,9 @@ pub fn fewest_cuts(blocks: [Block], share: Census) -> List<Int> {
     placements: List.filled(blocks.size, Placement { side: 0, is_split: false }),
   }
 
-  // Two cuts for each block allow any division at all.
   spec start = search
+
+  // Two cuts for each block allow any division at all.
   for cuts in 0..2 * blocks.size + 1 {
     invariant search.room == start.room and search.has_split == start.has_split
     invariant cuts <= 2 * blocks.size
