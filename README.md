@@ -27,21 +27,42 @@ To watch her play against simulated liars, which four cores do at about 75,000 g
 | src/game.stet | Asks until one number is left |
 | src/voice.stet | Has all that the sphinx says |
 | src/liar.stet, src/self_play.stet | Simulate players, and check the verdicts |
+| src/proofs/ | Has the longer proofs, none of which runs in a game |
 
 ## What's proved
-These hold for any record of questions and answers.
+These hold whatever you answer.
 - A number that contradicts at most three answers is never eliminated.
 - The ranges agree with checking each number against the transcript. They hold just the numbers that
-  contradict at most three answers, each of them once and with its exact count.
-- When she names a number, it's the only one that contradicts at most three answers. So it's yours,
+  contradict at most three answers, each of them once and with its exact count. Her count of the
+  numbers that still stand is exact too.
+- She gets to a verdict within 33 questions, as soon as one number is left, unless you walk away or
+  the input or the output gives out. Nothing that you type can make her panic.
+- The number that she names is the only one that contradicts at most three answers. So it's yours,
   if you lied at most three times.
 - The answers that she calls false are exactly those that are false of that number.
+- The transcript has just the questions that she put to you, in order, each with the reply that she
+  read after writing it. No yes or no is lost, and nothing else counts as one.
+- No question at all could split the survivors' weight more evenly than the one that she asks. Its
+  ranges go from low to high, and don't overlap.
+- The exit code is 2 if a read or a write of standard input or output fails, and 1 if the input ends
+  before the verdict. Once self-play's report is written, it's 0 if the tally has every game as won,
+  and otherwise 1.
+
+Where those proofs stop:
+- They end at the text. Turning a question or a verdict into words, and a typed line into a yes or a
+  no, is only tested.
+- They don't cover running out of memory or stack. A line of input may be of any length, and the
+  search for cuts recurses once for each block of survivors.
+- In self-play her side of the game has the same proofs, but the liars and the tally may still panic.
+- They rely on the claims of Stet's own libraries.
 
 ## What's only tested
-- That she always gets to a verdict within 33 questions, that no question has more than three
-  ranges, and that none could split the weight more evenly. These tests cover every possible game:
-  test/every_game.stet tries both answers in each of the two million distinct positions, and
-  src/weights.tests checks that each split is the best.
-- That the screen shows the real questions and verdict, and that your replies are recorded as you
-  typed them. A simulated player checks those by reading the screen.
-- Her remarks, the liars' tactics and the self-play report.
+- That no question has more than three ranges. This covers every possible game: test/every_game.stet
+  tries both answers in each of the two million distinct positions, and it's proved that games at
+  the same position go on alike. That no fewer ranges would give the same share is only tested on
+  small rows.
+- That the screen is true. A simulated player reads it and keeps notes, and checks each question's
+  number, the count that still stands, each accusation, the verdict and the appeal against those.
+- That no strategy could promise 32 questions. A test does the sum.
+- The exit codes after a verdict, a `q` and a bad command line.
+- Her other remarks, the liars' tactics, and self-play's scoring, report and speed.
