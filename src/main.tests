@@ -169,6 +169,17 @@ test "an appeal for any other number is shown all that was false of it" (
   })
 }
 
+test "an appeal with a digit missing after its comma is asked for again" with scenarios {
+  with_tool(() => {
+    sphinx = start_command("")
+    told = play_to_verdict(sphinx, 271_828, [1, 9, 10, 20]).told
+    sphinx.type_text("271,82\n271,828\n")
+    expect sphinx.wait_for_exit(1s) == 0
+    (_, some(appeal)) = sphinx.stdout().cut_text(voice.invite_appeal) else panic("no appeal")
+    expect called_false(appeal) == told
+  })
+}
+
 test "she gives the rules before the first question" with scenarios {
   with_tool(() => {
     (rules, _) = run_command("", input: "q\n").stdout.cut_text("Question 1 ")
