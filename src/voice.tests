@@ -17,6 +17,26 @@ test "an appeal needs a number that could have been thought of" {
   expect parse_number(each("0", "-1", "1000001", "1.5", ",", "99999999999999999999")) is none
 }
 
+// A comma with this many digits after it.
+type Comma = Int where 0 <= it <= 7
+
+test "a number is understood just when it has all of its commas in place, or none" (
+  number: Number,
+  commas: List<Comma>,
+) {
+  digits = "{number}"
+  var typed = ""
+  for at in 0..=digits.size {
+    typed.add(",".repeat(commas.count(comma => comma == digits.size - at)))
+    if at < digits.size { typed.push_char(Char(digits[at])) }
+  }
+
+  groups = typed.split(',').map(group => group.size)
+  is_clear = groups.size == 1 or (1 <= groups[0] <= 3 and groups[1..].all(size => size == 3))
+  expect parse_number(typed) == if is_clear { some(number) } else { none }
+  expect parse_number(number.with_commas()) == number
+}
+
 test "one range takes one line, and several are lined up" {
   heading = "\nQuestion 1 (1,000,000 numbers still stand)\n"
   start = Candidates.new()
