@@ -21,6 +21,7 @@
 - The sphinx only accuses the player of a lie mid-game when it's certain, whatever their number is.
 - After the verdict the player may give their real number, and is shown the four or more answers
   that were false of it. An empty line, y, n or q ends the program instead.
+- That number may have all of its commas, as in 271,828, or none. Otherwise it's asked for again.
 - In self-play the liars take turns, and `--games` counts the games of all of them, 6,000 by default.
   The seed is random unless it's given, and is printed so that a run can be repeated.
 - The exit code is 0 after a verdict or a q, 1 if the input ends before the verdict or a self-play

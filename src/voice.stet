@@ -17,8 +17,14 @@ pub fn parse_reply(line: [u8]) -> Reply? {
   }
 }
 
-// Commas are allowed, since the sphinx writes them.
-pub fn parse_number(line: [u8]) -> Number? { Number.of(try line.trim().replace(",", "").to_int()) }
+// Commas are allowed where the sphinx would write them. Anywhere else, they mean that a digit was
+// lost, or that it isn't one whole number.
+pub fn parse_number(line: [u8]) -> Number? {
+  typed = try line.trim().utf8()
+  number = try Number.of(try typed.replace(",", "").to_int())
+  if typed.has(',') and typed != number.with_commas() { return none }
+  number
+}
 
 pub fn greeting() -> Text {
   """
