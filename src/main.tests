@@ -151,6 +151,15 @@ test "a question with three ranges is shown whole, and listed whole if the answe
   })
 }
 
+test "she doesn't invite a fourth lie after saying that three are spent" with scenarios {
+  with_tool(() => {
+    sphinx = start_command("")
+    _ = play_to_verdict(sphinx, 1000, [1, 2, 3])
+    (_, some(later)) = sphinx.stdout().cut_text(accusations[2]) else panic("no third accusation")
+    expect not later.contains("If you have a lie left")
+  })
+}
+
 test "an appeal for any other number is shown all that was false of it" (
   secret: Number,
   claimed: Number,
