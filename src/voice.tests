@@ -73,3 +73,17 @@ test "she remarks once on each lie that she's sure of, and on each milestone" {
 
   expect remarks == ["", "\n{accusation(1)}\n", "", "", "\n{Milestone.village.remark}\n", ""]
 }
+
+test "whatever is answered, her last word on lies is that all three are spent" (
+  replies: [Bool; 33],
+) {
+  var banter = Banter.new(), remarks = ""
+  _ = game.play((_, candidates) => {
+    remarks.add(banter.remark(candidates))
+    replies[candidates.transcript.size]
+  })
+
+  if remarks.cut_text("Three lies are spent").1 is some(later) {
+    expect not later.lower_ascii().contains(each("lie", "lying"))
+  }
+}
