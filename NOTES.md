@@ -19,6 +19,7 @@
 - A game ends as soon as one number is left, so it may take fewer than 33 questions.
 - A reply that isn't y, yes, n, no, q or quit, in any case, is asked for again and doesn't count.
 - The sphinx only accuses the player of a lie mid-game when it's certain, whatever their number is.
+  Once she has said that all three are spent, she doesn't invite another.
 - After the verdict the player may give their real number, and is shown the four or more answers
   that were false of it. An empty line, y, n or q ends the program instead.
 - That number may have all of its commas, as in 271,828, or none. Otherwise it's asked for again.

@@ -1,5 +1,5 @@
 // All that the sphinx says to a player, and the replies that it understands.
-import ./candidates { Candidates }
+import ./candidates { Candidates, max_lies }
 import ./game { Verdict }
 import ./question { Number, Question, Range, highest }
 import ./transcript { Answer, false_answers }
@@ -56,6 +56,9 @@ pub fn Banter.remark(edit self, candidates: Candidates) -> Text {
 
   passed =
     Milestone.all.last_where(milestone => now.standing <= milestone.standing < before.standing)
+
+  // She doesn't invite a lie when she has said that none is left.
+  if passed is some(:cornered) and now.certain_lies == max_lies { return "" }
   if passed is some(milestone) { "\n{milestone.remark}\n" } else { "" }
 }
 

@@ -87,3 +87,13 @@ test "whatever is answered, her last word on lies is that all three are spent" (
     expect not later.lower_ascii().contains(each("lie", "lying"))
   }
 }
+
+test "she still invites a lie from a player who may have one left" {
+  var banter = Banter.new(), remarks = ""
+  _ = game.play((question, candidates) => {
+    remarks.add(banter.remark(candidates))
+    question.has(1000)
+  })
+
+  expect remarks.count("If you have a lie left") == 1
+}
