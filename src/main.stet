@@ -51,6 +51,10 @@ fn read_answer() -> Bool {
     }
   }
 
+  // It gives up only at a q or at the end of the input, and never takes one for the other.
+  claim (fails Unfinished.walked_away)
+    == (last io.read_stdin_line returned some(line) and voice.parse_reply(line) == :quit)
+  claim (fails Unfinished.input_ended) == (last io.read_stdin_line returned none)
   claim if has_io_failed() { fails io.Error }
 
   loop {
