@@ -97,27 +97,39 @@ fn hear_appeal(verdict: Verdict) {
   }
 }
 
+// The verdict that the game reached has been written, just as the voice words it.
+spec fn has_shown_verdict() -> Bool {
+  last game.play returned verdict and io.write_stdout(voice.pronounce(verdict)) returned _
+}
+
 fn play_with_person() {
   // Whatever is typed, she never runs out of questions or of numbers.
   claim never panics except ["deep recursion"]
 
   // It gets to the verdict, unless the player leaves or the input or the output breaks.
   claim if succeeds {
-    voice.pronounce called or read_answer failed Unfinished.walked_away
+    has_shown_verdict() or read_answer failed Unfinished.walked_away
   }
 
   claim if fails { has_io_failed() or read_answer failed Unfinished.input_ended }
 
-  // What's recorded is the question that was just shown and the reply that was just read.
-  claim before Candidates.record(_, answer) {
-    last ask_person(_, shown, _) returned is_yes
+  // What's recorded is the question that was just shown and the reply that was just read. The
+  // heading was for the game as it then stood.
+  claim before Candidates.record(candidates, answer) {
+    last ask_person(_, shown, counted) returned is_yes
       and shown == answer.question
+      and counted == candidates
       and is_yes == answer.is_yes
   }
 
   // No reply is lost.
   claim before ask_person(_, _, _) {
     after ask_person(_, _, _) returned _ { Candidates.record called }
+  }
+
+  // An appeal comes after the verdict, and is against that verdict.
+  claim before hear_appeal(appealed) {
+    has_shown_verdict() and last game.play returned verdict and appealed == verdict
   }
 
   io.write_stdout(voice.greeting())
