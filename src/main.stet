@@ -73,6 +73,7 @@ fn ask_person(remark: Str, question: Question, candidates: Candidates) -> Bool {
     last io.write_stdout(shown) returned _ and shown.ends_with(voice.ask(question, candidates))
   }
 
+  claim never uses Stdin except [read_answer]
   claim read_answer.calls.size <= 1
   claim if succeeds { last read_answer returned is_yes and is_yes == result }
 
@@ -132,6 +133,9 @@ fn play_with_person() {
     has_shown_verdict() and last game.play returned verdict and appealed == verdict
   }
 
+  // Nothing else can read a reply, and so lose it.
+  claim never uses Stdin except [ask_person, hear_appeal]
+
   io.write_stdout(voice.greeting())
   var banter = voice.Banter.new()
   verdict = game.play((question, candidates) => {
@@ -159,6 +163,11 @@ fn play_with_liars(options: SelfPlay) -> u8 {
 }
 
 fn run() -> u8 {
+  // A command line with no command always starts a game.
+  claim after cli.read<Options>(_) returned options {
+    options.command is not none or play_with_person called
+  }
+
   // The help is written here, so that a failure to write it has the same exit code as any other.
   options = cli.read<Options>("sphinx", prints_help: false) catch e {
     if e.reason is not :help { return cli.report(e) }
@@ -172,6 +181,9 @@ fn run() -> u8 {
 }
 
 fn main() -> u8 {
+  // `has_io_failed` sees every read and write. With `prints_help: false`, cli prints nothing here.
+  claim never uses Stdin except [io.read_stdin_line]
+  claim never uses Stdout except [io.write_stdout, cli.read, cli.report]
   claim if has_io_failed() { result == 2 }
   claim if read_answer failed Unfinished.input_ended { result == 1 }
 
