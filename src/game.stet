@@ -39,7 +39,7 @@ pub fn play<E>(ask: fn(Question, Candidates) -> Bool fails E) -> Verdict {
 
   // It names the number of anyone who lied at most three times.
   claim if succeeds {
-    every secret in 1..=highest {
+    every secret in 1..=1_000_000 {
       (lies_about(result.transcript, secret) <= 3) == (secret == result.number)
     }
   }
