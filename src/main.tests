@@ -213,6 +213,16 @@ test "an appeal may be dropped, or may agree with the verdict" with scenarios {
   })
 }
 
+test "an appeal asks again once for each line that isn't a number" with scenarios {
+  with_tool(() => {
+    muddled = each(1, 2)
+    played = run_command("", input: "n\n".repeat(28) + "none\n".repeat(muddled) + "1\n")
+    again = "Give me a whole number from 1 to 1,000,000, or press Enter.\n> ".repeat(muddled)
+    expect played.exit_code == 0
+    expect played.stdout.ends_with("{voice.invite_appeal}> {again}\nThat is what I said.\n")
+  })
+}
+
 test "a reply that isn't understood doesn't count as an answer" with scenarios {
   with_tool(() => {
     plain = run_command("", input: "y\n".repeat(33))

@@ -35,12 +35,16 @@ fn score(verdict: Verdict, liar: Liar) -> Tally {
 }
 
 // Each game has its own random numbers, so the results don't depend on which core plays it.
+fn draw_liar(tactic: Tactic, seed: u64, game_index: Int) -> Liar {
+  var rng = random.stream(seed, game_index)
+  secret = rng.between(1, highest)
+  Liar.new(tactic, secret, rng)
+}
+
 fn play_one(tactic: Tactic, seed: u64, game_index: Int) -> Tally {
   claim terminates
 
-  var rng = random.stream(seed, game_index)
-  secret = rng.between(1, highest)
-  var liar = Liar.new(tactic, secret, rng)
+  var liar = draw_liar(tactic, seed, game_index)
   verdict = game.play((question, candidates) => liar.answer(question, candidates.runs))
   score(verdict, liar)
 }

@@ -14,6 +14,14 @@ test "the batches add up to the same games played one by one" {
   expect total(run([:random], 150, 8)) != expected
 }
 
+// With this many games, fair draws would miss a number for fewer than one seed in 400.
+test "every number from 1 to a million is some liar's secret" {
+  set_time_limit(120s)
+  var is_drawn = List.filled(1_000_000, false)
+  for index in 0..20_000_000 { is_drawn[draw_liar(:honest, 1, index).secret - 1] = true }
+  expect is_drawn.count(drawn => drawn) == 1_000_000
+}
+
 test "a game isn't won unless the number and the lies are both right" {
   var liar = Liar.new(:eager, 5, random.new(0))
   _ = liar.answer(Question { ranges: [Range { first: 1, last: 9 }] }, [])
