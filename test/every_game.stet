@@ -3,7 +3,7 @@
 // There are billions of games, but the sphinx's choices depend only on the turn and on the order of
 // the survivors' kinds. Games that agree on those go on alike, so one of them stands for the rest.
 // That's proved in src/proofs/positions.stet, and `game.play` is proved to ask what this walk does.
-// The limit of three ranges rests on this walk. Its other checks back up the proofs.
+// The limits of three ranges and 21 blocks rest on this walk. Its other checks back up the proofs.
 import /src/candidates { Candidates, Run }
 import /src/game
 import /src/necklace
@@ -23,6 +23,9 @@ fn Walk.visit(edit self, candidates: Candidates) {
   var position = blocks.map(block => u32(4 * block.size + block.lies))
   position.push(u32(asked))
   if not @seen.add(position) { return }
+
+  // The search for cuts recurses once for each block, so this bounds its stack.
+  if blocks.size > 21 { panic("a position has {blocks.size} blocks") }
 
   question = game.next_question(candidates)
   if not (1 <= question.ranges.size <= 3) { panic("a question has {question.ranges.size} ranges") }
