@@ -5,6 +5,9 @@
   from 1 to 1,000,000.
 - The spec doesn't say what happens after a fourth lie. The sphinx can't tell such a game from a
   fair one about another number, so it names that other number.
+- Does "memory stays small" cover a huge line of input? Here a line has no limit, so one of 10 MB
+  takes about 25 MB, and piped input with no line breaks takes more until it ends. The alternative
+  is to ask again after a line of over 4,096 bytes, even one that's a y among spaces.
 
 ## Rules that must always hold
 1. If I lie at most three times, my number is never eliminated.

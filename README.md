@@ -13,7 +13,7 @@ Answer `y` or `n`, or `q` to leave. A question has one or two ranges, and very r
         187,501 to 437,500
         687,501 to 937,500
 
-To watch her play against simulated liars, which four cores do at about 75,000 games a second:
+To watch her play against simulated liars, at tens of thousands of games a second on four cores:
 
     tmp/sphinx self-play
     tmp/sphinx self-play --games 100000 --liar cunning --seed 7
@@ -35,8 +35,9 @@ These hold whatever you answer.
 - The ranges agree with checking each number against the transcript. They hold just the numbers that
   contradict at most three answers, each of them once and with its exact count. Her count of the
   numbers that still stand is exact too.
-- She gets to a verdict within 33 questions, as soon as one number is left, unless you walk away or
-  the input or the output gives out. Nothing that you type can make her panic.
+- She gets to a verdict within 33 questions, as soon as one number is left, and writes it out. Only
+  a `q`, or the input or the output giving out, can stop her. Nothing that you type can make her
+  panic.
 - The number that she names is the only one that contradicts at most three answers. So it's yours,
   if you lied at most three times.
 - The answers that she calls false are exactly those that are false of that number.
@@ -49,10 +50,10 @@ These hold whatever you answer.
   and otherwise 1.
 
 Where those proofs stop:
-- They end at the text. Turning a question or a verdict into words, and a typed line into a yes or a
-  no, is only tested.
-- They don't cover running out of memory or stack. A line of input may be of any length, and the
-  search for cuts recurses once for each block of survivors.
+- They end at the text. Turning a question or a verdict into words, and a typed line into a yes, a no
+  or a `q`, is only tested.
+- They don't cover running out of memory or stack. A line of input may be of any length, and she
+  keeps all of it in memory.
 - In self-play her side of the game has the same proofs, but the liars and the tally may still panic.
 - They rely on the claims of Stet's own libraries.
 
@@ -61,8 +62,11 @@ Where those proofs stop:
   tries both answers in each of the two million distinct positions, and it's proved that games at
   the same position go on alike. That no fewer ranges would give the same share is only tested on
   small rows.
+- That the search for cuts, which recurses once for each block of survivors, never has more than 21
+  blocks. The same walk covers every game.
 - That the screen is true. A simulated player reads it and keeps notes, and checks each question's
   number, the count that still stands, each accusation, the verdict and the appeal against those.
 - That no strategy could promise 32 questions. A test does the sum.
+- Reading the number in an appeal, commas and all.
 - The exit codes after a verdict, a `q` and a bad command line.
-- Her other remarks, the liars' tactics, and self-play's scoring, report and speed.
+- Her other remarks, the liars' secrets and tactics, and self-play's scoring, report and speed.
