@@ -1,32 +1,49 @@
 # Notes
 
 ## Open questions
-- Does "a number up to a million" include 0? Here it doesn't. The sphinx asks for a whole number
-  from 1 to 1,000,000.
-- The spec doesn't say what happens after a fourth lie. The sphinx can't tell such a game from a
-  fair one about another number, so it names that other number.
-- Does "memory stays small" cover a huge line of input? Here a line has no limit, so one of 10 MB
-  takes about 25 MB, and piped input with no line breaks takes more until it ends. The alternative
-  is to ask again after a line of over 4,096 bytes, even one that's a y among spaces.
+- What does "never silently ignored" ask of an option that's given twice? Here two different values
+  of `--top` or of `--lies` exit with 2. A repeated `--games`, `--liar` or `--seed` takes its last.
+- In a small game, the first numbers can sink at the same answer that proves a lie. Should she say
+  both? Here she makes one remark a turn at most, so she accuses, and doesn't mention the sinking.
 
 ## Rules that must always hold
-1. If I lie at most three times, my number is never eliminated.
-2. The game always ends, within 33 questions, and if I lied at most three times it names my number.
+These hold in each of the 24 games. The top is the game's `--top`, and K is its `--lies`.
+1. If I lie at most K times, my number is never eliminated.
+2. The game always ends within her promise, and if I lied at most K times it names my number.
 3. The answers that the sphinx calls false are exactly the ones that were false.
 4. The sphinx's ranges say just what I'd find by checking every number against the transcript.
-5. Each question splits the survivors' weight as evenly as any question could.
-6. I can read a question at a glance, and it means what it says.
+5. Each question splits the survivors' weight as evenly as any question could. The weights count
+   the lies and the questions that are left in this game.
+6. I can read a question at a glance, and it means what it says. It has at most three ranges, and
+   none goes above the top.
+7. Nothing that she says is untrue of the game that I chose.
 
 ## Other rules
-- The questions are the same in every game that has the same answers. Nothing in them is random.
-- A game ends as soon as one number is left, so it may take fewer than 33 questions.
+- `--top` is 10, 100, 1,000, 10,000, 100,000 or 1,000,000, with all of its commas or none. `--lies`
+  is 0, 1, 2 or 3. Any other value, even +1 or 010, is a bad command line, and the message names the
+  option and what it allows. Both may come before or after `self-play`.
+- Her promise is the fewest questions that any strategy could promise for that top and those lies.
+- Numbers start at 1. After a lie too many, she names the one number that fits, and hears an appeal.
+- A line of input may be of any length.
+- The questions are the same in every game that has the same options and answers. Nothing in them is
+  random.
+- A game ends as soon as one number is left, so it may take fewer questions than she promised.
 - A reply that isn't y, yes, n, no, q or quit, in any case, is asked for again and doesn't count.
+- The greeting gives the top, the promise and the lies that are allowed.
 - The sphinx only accuses the player of a lie mid-game when it's certain, whatever their number is.
-  Once she has said that all three are spent, she doesn't invite another.
-- After the verdict the player may give their real number, and is shown the four or more answers
-  that were false of it. An empty line, y, n or q ends the program instead.
-- That number may have all of its commas, as in 271,828, or none. Otherwise it's asked for again.
+  At the last lie that's allowed, she says that they're spent. She never invites a lie when none is
+  left.
+- She says that the first numbers sink when the count first falls below the top. Her other remarks
+  come when it falls from above to or past 100,000, 10,000, 1,000, 100 or 10.
+- The verdict only says that a lie was kept for the road if one was.
+- After the verdict the player may give their real number, and is shown the answers that were false
+  of it, and how many she allows. An empty line, y, n or q ends the program instead.
+- That number goes from 1 to the top, and may have all of its commas, as in 271,828, or none.
+  Otherwise it's asked for again.
 - In self-play the liars take turns, and `--games` counts the games of all of them, 6,000 by default.
   The seed is random unless it's given, and is printed so that a run can be repeated.
+- Every liar draws from all of 1 to the top, and lies at most K times. The random one spreads its
+  lies over this game's promise, and the decoy poses as 1 when its number is the top.
+- Self-play's report says which game was played, unless it's the default.
 - The exit code is 0 after a verdict or a q, 1 if the input ends before the verdict or a self-play
   verdict is wrong, and 2 for a bad command line or a failure to read or write.
