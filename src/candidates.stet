@@ -2,11 +2,8 @@
 part proofs/candidates
 
 import ./question { Range, highest }
+import ./rules { Lies, max_lies }
 import ./transcript { Answer, lies_about, survivors }
-
-pub const max_lies = 3
-
-pub type Lies = Int where 0 <= it <= max_lies
 
 // Neighboring numbers that each contradict the same number of answers.
 pub data Run { range: Range, lies: Lies }

@@ -5,8 +5,9 @@ import ./candidates { Candidates, Run, numbers_in, runs_list_the_survivors }
 import ./necklace { Block, beads, count_in, count_on, gives, side_of, size_of }
 import ./proofs/strategy { is_on_course }
 import ./question { Number, Question, Range, highest }
+import ./rules { QuestionsLeft, max_questions }
 import ./transcript { Answer, false_answers, lies_about, survivors }
-import ./weights { QuestionsLeft, census_after, max_questions, share_in, splits_best }
+import ./weights { census_after, share_in, splits_best }
 
 // `lies` has positions in the transcript.
 pub data Verdict { number: Int, lies: List<Int>, transcript: List<Answer> }

@@ -1,8 +1,8 @@
 // Simulated players. Each keeps its own record of its lies, to check the sphinx's verdict against.
 import random
-import ./candidates { Run, max_lies }
+import ./candidates { Run }
 import ./question { Number, Question, highest }
-import ./weights { max_questions }
+import ./rules { max_lies, max_questions }
 
 pub table Tactic | habit: Str {
   honest         | "never lies"

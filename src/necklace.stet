@@ -5,8 +5,8 @@
 // number of beads of each color. Fewer cuts mean fewer ranges for the player to read.
 part proofs/necklace
 
-import ./candidates { Lies, max_lies }
 import ./question { Number, highest }
+import ./rules { Lies, max_lies }
 import ./weights { Census }
 
 // Consecutive survivors of one kind.

@@ -1,9 +1,9 @@
 // All that the sphinx says to a player, and the replies that it understands.
-import ./candidates { Candidates, max_lies }
+import ./candidates { Candidates }
 import ./game { Verdict }
 import ./question { Number, Question, Range, highest }
+import ./rules { max_lies, max_questions }
 import ./transcript { Answer, false_answers }
-import ./weights { max_questions }
 
 pub type Reply = yes | no | quit
 

@@ -4,14 +4,9 @@
 // questions. Each way is a different string of answers, so q questions can only settle a total
 // weight of 2^q. The weights after a yes and after a no add up to the weight before the question,
 // so the best that a question can do is to halve it.
-import ./candidates { max_lies }
 import ./question { Question, highest }
+import ./rules { QuestionsLeft, max_lies, max_questions }
 import ./transcript { Answer, lies_about, survivors }
-
-// A million numbers weigh more than 2^32 with 32 questions to go, so no strategy needs fewer.
-pub const max_questions = 33
-
-pub type QuestionsLeft = Int where 1 <= it <= max_questions
 
 // Item i is a number of survivors that contradict i answers.
 pub type Census = [Int; max_lies + 1]

@@ -5,10 +5,10 @@
 // prover takes nothing in that list on trust: it works out each state's share, and checks that
 // neither answer leads off the list. Nothing here runs during a game.
 import ../question { Question, highest }
+import ../rules { QuestionsLeft, max_questions }
 import ../transcript { Answer, lies_about, survivors }
 import ../weights {
-  Census, QuestionsLeft, census_after, choose, count_inside, count_kind, imbalance, max_questions,
-  share_in, splits_best, ways,
+  Census, census_after, choose, count_inside, count_kind, imbalance, share_in, splits_best, ways,
 }
 import ../game { holds_even_share }
 
