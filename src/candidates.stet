@@ -2,22 +2,30 @@
 part proofs/candidates
 
 import ./question { Range, highest }
-import ./rules { Lies, max_lies }
+import ./rules { Lies, Rules }
 import ./transcript { Answer, lies_about, survivors }
 
 // Neighboring numbers that each contradict the same number of answers.
 pub data Run { range: Range, lies: Lies }
 
-pub type Candidates { pub readonly transcript: List<Answer>, pub readonly runs: List<Run> }
+pub type Candidates {
+  pub readonly rules: Rules,
+  pub readonly transcript: List<Answer>,
+  pub readonly runs: List<Run>,
+}
   // The runs agree with checking every number against the transcript.
-  claim every run in @runs { is_counted(run, @transcript) }
-  claim every number in 1..=highest {
-    if lies_about(@transcript, number) <= 3 { covers(@runs, number) }
+  claim every run in @runs { is_counted(run, @transcript) and is_allowed(run, @rules) }
+  claim every number in 1..=@rules.top {
+    if lies_about(@transcript, number) <= @rules.lies { covers(@runs, number) }
   }
   claim is_in_order(@runs)
 
 spec fn is_counted(run: Run, transcript: [Answer]) -> Bool {
   every number in run.range.first..=run.range.last { lies_about(transcript, number) == run.lies }
+}
+
+spec fn is_allowed(run: Run, rules: Rules) -> Bool {
+  run.range.last <= rules.top and run.lies <= rules.lies
 }
 
 pub spec fn covers(runs: [Run], number: Int) -> Bool {
@@ -30,17 +38,17 @@ spec fn is_in_order(runs: [Run]) -> Bool {
   }
 }
 
-pub fn Candidates.new() -> Candidates {
-  claim result.transcript.is_empty()
+pub fn Candidates.new(rules: Rules) -> Candidates {
+  claim result.rules == rules and result.transcript.is_empty()
 
-  everything = Run { range: Range { first: 1, last: highest }, lies: 0 }
+  everything = Run { range: Range { first: 1, last: rules.top }, lies: 0 }
   runs: List<Run> = [everything]
-  Candidates { transcript: [], runs }
+  Candidates { rules, transcript: [], runs }
 }
 
 // Counts a lie against each number that the answer contradicts, and drops those with too many.
 pub fn Candidates.record(edit self, take answer: Answer) {
-  claim @transcript == old @transcript + [old answer]
+  claim @transcript == old @transcript + [old answer] and @rules == old @rules
   claim terminates
 
   spec before = @transcript
@@ -52,20 +60,25 @@ pub fn Candidates.record(edit self, take answer: Answer) {
   var runs = List<Run>()
   runs.reserve(@runs.size + 2 * answer.question.ranges.size)
   for at, run in @runs {
-    invariant is_in_order(runs)
+    invariant is_in_order(runs) and every kept in runs { kept.lies <= @rules.lies }
     invariant every kept in runs { at > 0 and kept.range.last <= @runs[at - 1].range.last }
-    invariant every number in 1..=highest {
-      if covers(@runs[..at], number) and lies_about(after, number) <= 3 { covers(runs, number) }
+    invariant every number in 1..=@rules.top {
+      if covers(@runs[..at], number) and lies_about(after, number) <= @rules.lies {
+        covers(runs, number)
+      }
     }
 
     var first = Int(run.range.first)
     while first <= run.range.last {
       decreases run.range.last + 1 - first
       invariant run.range.first <= first <= run.range.last + 1
-      invariant every kept in runs { is_counted(kept, after) and kept.range.last < first }
-      invariant every number in 1..=highest {
+      invariant every kept in runs {
+        is_counted(kept, after) and kept.range.last < first and kept.lies <= @rules.lies
+      }
+
+      invariant every number in 1..=@rules.top {
         if (covers(@runs[..at], number) or run.range.first <= number < first)
-            and lies_about(after, number) <= 3 {
+            and lies_about(after, number) <= @rules.lies {
           covers(runs, number)
         }
       }
@@ -73,7 +86,7 @@ pub fn Candidates.record(edit self, take answer: Answer) {
       last = min(run.range.last, answer.question.alike_until(first))
       lies = run.lies + Int(answer.contradicts(first))
       prove every number in first..=last { lies_about(after, number) == lies }
-      if lies <= max_lies {
+      if lies <= @rules.lies {
         add_run(edit runs, Run { range: Range { first, last }, lies }, proof_only(after))
       }
 
@@ -97,6 +110,10 @@ fn add_run(edit runs: List<Run>, run: Run, transcript: ProofOnly<List<Answer>>) 
     is_counted(kept, transcript) and kept.range.last <= run.range.last
   }
 
+  claim every kept in runs {
+    kept.lies == run.lies or any earlier in old runs { kept.lies == earlier.lies }
+  }
+
   claim every number in 1..=highest {
     if covers(old runs, number) or run.range.has(number) { covers(runs, number) }
   }
@@ -110,8 +127,10 @@ fn add_run(edit runs: List<Run>, run: Run, transcript: ProofOnly<List<Answer>>) 
   }
 }
 
+pub fn Candidates.questions_left(self) -> Int { @rules.promise() - @transcript.size }
+
 pub fn Candidates.survivor_count(self) -> Int {
-  claim result == survivors(@transcript).size
+  claim result == survivors(@rules, @transcript).size
 
   proof runs_list_the_survivors(self)
   @runs.sum(run => run.range.size())
@@ -119,22 +138,25 @@ pub fn Candidates.survivor_count(self) -> Int {
 
 // Returns how many lies the player must have told, whatever their number is.
 pub fn Candidates.certain_lies(self) -> Int {
-  claim every number in 1..=highest { lies_about(@transcript, number) >= result }
-  claim result == 4 or any run in @runs { lies_about(@transcript, run.range.first) == result }
+  claim every number in 1..=@rules.top { lies_about(@transcript, number) >= result }
+  claim result == @rules.lies + 1
+    or any run in @runs { lies_about(@transcript, run.range.first) == result }
 
-  var fewest = max_lies + 1
+  var fewest = @rules.lies + 1
   for run in @runs { fewest = min(fewest, run.lies) }
   fewest
 }
 
 // Returns the only number that's left, or none if there isn't exactly one.
 pub fn Candidates.sole_survivor(self) -> Int? {
-  // Whoever has lied at most three times is thinking of the result.
+  // Whoever has lied no more than the rules allow is thinking of the result.
   claim if result is some(named) {
-    every number in 1..=highest { (lies_about(@transcript, number) <= 3) == (number == named) }
+    every number in 1..=@rules.top {
+      (lies_about(@transcript, number) <= @rules.lies) == (number == named)
+    }
   }
 
-  claim (result is not none) == (survivors(@transcript).size == 1)
+  claim (result is not none) == (survivors(@rules, @transcript).size == 1)
 
   proof runs_list_the_survivors(self)
   [run] = @runs else return none

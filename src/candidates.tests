@@ -11,7 +11,7 @@ fn runs_of(candidates: Candidates) -> List<(Int, Int, Int)> {
 }
 
 test "a number survives three contradictions, but not four" {
-  var candidates = Candidates.new()
+  var candidates = Candidates.new(Rules {})
   for _ in 0..3 { candidates.record(reply(true, 7, 7)) }
   expect runs_of(candidates) == [(1, 6, 3), (7, 7, 0), (8, highest, 3)]
   expect candidates.sole_survivor() is none
@@ -22,14 +22,14 @@ test "a number survives three contradictions, but not four" {
 }
 
 test "neighbors are joined when their counts come level" {
-  var candidates = Candidates.new()
+  var candidates = Candidates.new(Rules {})
   candidates.record(reply(true, 100, 200))
   candidates.record(reply(false, 100, 200))
   expect runs_of(candidates) == [(1, highest, 1)]
 }
 
 test "one run of two numbers has no sole survivor" {
-  var candidates = Candidates.new()
+  var candidates = Candidates.new(Rules {})
   for _ in 0..4 { candidates.record(reply(true, highest - 1, highest)) }
   expect runs_of(candidates) == [(highest - 1, highest, 0)]
   expect candidates.sole_survivor() is none
@@ -37,9 +37,20 @@ test "one run of two numbers has no sole survivor" {
 
 type Edge = Int where 1 <= it <= 12
 
+test "a number falls at one lie more than its game allows" {
+  rules = Rules { top: 10, lies: each(0, 1, 2, 3) }
+  var candidates = Candidates.new(rules)
+  for _ in 0..rules.lies { candidates.record(reply(true, 7, 7)) }
+  expect candidates.survivor_count() == 10
+
+  candidates.record(reply(true, 7, 7))
+  expect candidates.sole_survivor() == 7
+}
+
 // The ranges may overlap or be out of order, which the sphinx's own never are.
 test "the runs agree with a count for each number" (replies: List<(List<(Edge, Edge)>, Bool)>) {
-  var candidates = Candidates.new(), counts = [0; 14]
+  rules = Rules { top: each(10, highest), lies: each(0, 1, 2, 3) }
+  var candidates = Candidates.new(rules), counts = [0; 14]
   for (edges, is_yes) in replies {
     ranges = edges.map(((a, b)) => range(min(a, b), max(a, b)))
     candidates.record(Answer { question: Question { ranges }, is_yes })
@@ -48,7 +59,7 @@ test "the runs agree with a count for each number" (replies: List<(List<(Edge, E
       if is_inside != is_yes { counts[number] += 1 }
 
       found = candidates.runs.filter(run => run.range.has(number)).map(run => Int(run.lies))
-      expect found == [counts[number]].filter(count => count <= 3)
+      expect found == [counts[number]].filter(count => count <= rules.lies and number <= rules.top)
     }
   }
 }

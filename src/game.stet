@@ -5,43 +5,47 @@ import ./candidates { Candidates, Run, numbers_in, runs_list_the_survivors }
 import ./necklace { Block, beads, count_in, count_on, gives, side_of, size_of }
 import ./proofs/strategy { is_on_course }
 import ./question { Number, Question, Range, highest }
-import ./rules { QuestionsLeft, max_questions }
+import ./rules { Lies, QuestionsLeft, Rules }
 import ./transcript { Answer, false_answers, lies_about, survivors }
 import ./weights { census_after, share_in, splits_best }
 
 // `lies` has positions in the transcript.
-pub data Verdict { number: Int, lies: List<Int>, transcript: List<Answer> }
+pub data Verdict { rules: Rules, number: Int, lies: List<Int>, transcript: List<Answer> }
 
 // Asks questions until only one number is left. `ask` returns true for a yes.
-pub fn play<E>(ask: fn(Question, Candidates) -> Bool fails E) -> Verdict {
+pub fn play<E>(rules: Rules, ask: fn(Question, Candidates) -> Bool fails E) -> Verdict {
   // The transcript is just what `ask` was given and what it returned, in order. Each question comes
   // with the candidates for the answers so far.
   claim if succeeds { is_all_that_was_said(result.transcript) }
   claim before put_question(_, candidates, _) { is_all_that_was_said(candidates.transcript) }
 
+  // It plays the game that was chosen.
+  claim if succeeds { result.rules == rules }
+  claim before put_question(_, candidates, _) { candidates.rules == rules }
+
   // It asks while several numbers are left, and only what `next_question` chose.
   claim before put_question(question, candidates, _) {
-    candidates.transcript.size < 33
-      and survivors(candidates.transcript).size > 1
+    candidates.transcript.size < rules.promise()
+      and survivors(rules, candidates.transcript).size > 1
       and last next_question(source) returned chosen
       and source == candidates
       and chosen == question
   }
 
   claim before put_question(question, candidates, _) {
-    splits_best(candidates.transcript, question) and question.is_in_order()
+    splits_best(rules, candidates.transcript, question) and question.is_in_order()
   }
 
   // Only the player can stop a game short of its verdict.
   claim fails == (put_question failed _)
   claim if succeeds {
-    result.transcript.size <= 33 and 1 <= result.number <= highest
+    result.transcript.size <= rules.promise() and 1 <= result.number <= rules.top
   }
 
-  // It names the number of anyone who lied at most three times.
+  // It names the number of anyone who lied no more than the rules allow.
   claim if succeeds {
-    every secret in 1..=1_000_000 {
-      (lies_about(result.transcript, secret) <= 3) == (secret == result.number)
+    every secret in 1..=rules.top {
+      (lies_about(result.transcript, secret) <= rules.lies) == (secret == result.number)
     }
   }
 
@@ -56,26 +60,28 @@ pub fn play<E>(ask: fn(Question, Candidates) -> Bool fails E) -> Verdict {
     result.lies.size == lies_about(result.transcript, result.number)
   }
 
-  var candidates = Candidates.new()
-  proof strategy.starts_on_course(candidates.transcript)
-  for asked in 0..max_questions {
+  var candidates = Candidates.new(rules)
+  proof strategy.starts_on_course(rules, candidates.transcript)
+  for asked in 0..rules.promise() {
     // This holds when the loop finishes too, so no player can reach the panic below.
-    invariant candidates.transcript.size == asked and asked < max_questions
-    invariant is_on_course(candidates.transcript) and survivors(candidates.transcript).size > 1
+    invariant candidates.transcript.size == asked and asked < rules.promise()
+    invariant candidates.rules == rules
+    invariant is_on_course(rules, candidates.transcript)
+      and survivors(rules, candidates.transcript).size > 1
     invariant is_all_that_was_said(candidates.transcript) and put_question never failed
 
     answer = put_question(next_question(candidates), candidates, ask)
-    proof strategy.stays_on_course(candidates.transcript, answer)
+    proof strategy.stays_on_course(rules, candidates.transcript, answer)
     candidates.record(answer)
     if candidates.sole_survivor() is some(number) {
       lies = false_answers(candidates.transcript, number)
-      return Verdict { number, lies, transcript: candidates.transcript }
+      return Verdict { rules, number, lies, transcript: candidates.transcript }
     }
 
-    proof strategy.has_a_question_left(candidates.transcript)
+    proof strategy.has_a_question_left(rules, candidates.transcript)
   }
 
-  panic("the weights leave one number within {max_questions} questions")
+  panic("the weights leave one number within her promise")
 }
 
 // Claims can't name the calls of a closure, so every call of `ask` goes through this.
@@ -95,24 +101,25 @@ spec fn is_all_that_was_said(transcript: [Answer]) -> Bool {
 }
 
 // The question holds the even share of the survivors, or else all but that share.
-pub spec fn holds_even_share(transcript: [Answer], question: Question) -> Bool {
-  require transcript.size < max_questions
+pub spec fn holds_even_share(rules: Rules, transcript: [Answer], question: Question) -> Bool {
+  require transcript.size < rules.promise()
 
-  census = census_after(transcript)
-  share = weights.even_share(census, max_questions - transcript.size)
-  inside = share_in(transcript, question)
+  census = census_after(rules, transcript)
+  share = weights.even_share(census, rules.promise() - transcript.size, rules.lies)
+  inside = share_in(rules, transcript, question)
   inside == share or every lies in 0..=3 { inside[lies] == census[lies] - share[lies] }
 }
 
 // Returns a question that splits the weight evenly, in as few ranges as that share allows. A range
 // may span numbers that have been dropped, since it no longer matters what's said about them.
 pub fn next_question(candidates: Candidates) -> Question {
-  proved require candidates.transcript.size < max_questions
-  claim holds_even_share(candidates.transcript, result)
-  claim if is_on_course(candidates.transcript) and survivors(candidates.transcript).size != 1 {
-    splits_best(candidates.transcript, result)
+  proved require candidates.transcript.size < candidates.rules.promise()
+  claim holds_even_share(candidates.rules, candidates.transcript, result)
+  claim if is_on_course(candidates.rules, candidates.transcript)
+      and survivors(candidates.rules, candidates.transcript).size != 1 {
+    splits_best(candidates.rules, candidates.transcript, result)
   } by {
-    strategy.no_question_is_more_even(candidates.transcript, result)
+    strategy.no_question_is_more_even(candidates.rules, candidates.transcript, result)
   }
 
   claim result.is_in_order()
@@ -120,18 +127,18 @@ pub fn next_question(candidates: Candidates) -> Question {
   claim terminates
 
   proof runs_list_the_survivors(candidates)
-  proof survivors_are_in_order(candidates.transcript)
+  proof survivors_are_in_order(candidates.rules, candidates.transcript)
   blocks = blocks_of(candidates.runs)
-  cuts = cuts_for(blocks, max_questions - candidates.transcript.size)
+  cuts = cuts_for(blocks, candidates.questions_left(), candidates.rules.lies)
   question = question_between(candidates.runs, cuts)
   proof question_holds_a_side(candidates, blocks, cuts, question)
   question
 }
 
 // Returns an even number of cuts, which set the even share apart from the rest.
-fn cuts_for(blocks: [Block], questions_left: QuestionsLeft) -> List<Int> {
+fn cuts_for(blocks: [Block], questions_left: QuestionsLeft, allowed: Lies) -> List<Int> {
   proved require size_of(blocks) <= highest
-  spec share = weights.even_share(necklace.census_of(blocks), questions_left)
+  spec share = weights.even_share(necklace.census_of(blocks), questions_left, allowed)
   claim gives(blocks, result, 0, share) or gives(blocks, result, 1, share)
   claim is_rising(result) and result.size % 2 == 0
   claim every cut in result { 0 < cut <= size_of(blocks) }
@@ -139,7 +146,7 @@ fn cuts_for(blocks: [Block], questions_left: QuestionsLeft) -> List<Int> {
   claim terminates
 
   census = necklace.census_of(blocks)
-  var cuts = necklace.fewest_cuts(blocks, weights.even_share(census, questions_left))
+  var cuts = necklace.fewest_cuts(blocks, weights.even_share(census, questions_left, allowed))
   spec inner_cuts = cuts
 
   // Asking about the rest is as good as asking about the share. So it always asks about the second

@@ -8,6 +8,7 @@ import ./candidates { Candidates }
 import ./game { Verdict }
 import ./liar { Tactic }
 import ./question { Question }
+import ./rules { Rules }
 import ./self_play
 import ./voice
 
@@ -138,7 +139,7 @@ fn play_with_person() {
 
   io.write_stdout(voice.greeting())
   var banter = voice.Banter.new()
-  verdict = game.play((question, candidates) => {
+  verdict = game.play(Rules {}, (question, candidates) => {
     ask_person(banter.remark(candidates), question, candidates)
   }) catch Unfinished.walked_away {
     io.write_stdout(voice.farewell)

@@ -4,6 +4,7 @@ import random
 import ./game { Verdict }
 import ./liar { Liar, Tactic }
 import ./question { highest }
+import ./rules { Rules }
 
 // The games are dealt into this many batches, so memory doesn't grow with their number.
 const batch_count = 64
@@ -45,7 +46,7 @@ fn play_one(tactic: Tactic, seed: u64, game_index: Int) -> Tally {
   claim terminates
 
   var liar = draw_liar(tactic, seed, game_index)
-  verdict = game.play((question, candidates) => liar.answer(question, candidates.runs))
+  verdict = game.play(Rules {}, (question, candidates) => liar.answer(question, candidates.runs))
   score(verdict, liar)
 }
 

@@ -25,10 +25,10 @@ test "every number from 1 to a million is some liar's secret" {
 test "a game isn't won unless the number and the lies are both right" {
   var liar = Liar.new(:eager, 5, random.new(0))
   _ = liar.answer(Question { ranges: [Range { first: 1, last: 9 }] }, [])
-  expect score(Verdict { number: 5, lies: [0], transcript: [] }, liar).won == 1
-  expect score(Verdict { number: 6, lies: [0], transcript: [] }, liar).won == 0
-  expect score(Verdict { number: 5, lies: [1], transcript: [] }, liar).won == 0
-  expect score(Verdict { number: 5, lies: [], transcript: [] }, liar).won == 0
+  expect score(Verdict { rules: Rules {}, number: 5, lies: [0], transcript: [] }, liar).won == 1
+  expect score(Verdict { rules: Rules {}, number: 6, lies: [0], transcript: [] }, liar).won == 0
+  expect score(Verdict { rules: Rules {}, number: 5, lies: [1], transcript: [] }, liar).won == 0
+  expect score(Verdict { rules: Rules {}, number: 5, lies: [], transcript: [] }, liar).won == 0
 }
 
 test "the report has a row for each liar that played" {

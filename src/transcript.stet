@@ -1,5 +1,6 @@
 // What the player has said, and what that means for one number at a time.
-import ./question { Question, highest }
+import ./question { Question }
+import ./rules { Rules }
 
 pub data Answer { question: Question, is_yes: Bool }
 
@@ -21,15 +22,15 @@ pub spec fn lies_about(transcript: [Answer], number: Int) -> Int {
 }
 
 // The numbers that the player may still be thinking of, in order, found by checking every one.
-pub spec fn survivors(transcript: [Answer]) -> [Int] {
+pub spec fn survivors(rules: Rules, transcript: [Answer]) -> [Int] {
   opaque
 
-  claim result.size <= highest
+  claim result.size <= rules.top
   claim every number in result {
-    1 <= number <= highest and 0 <= lies_about(transcript, number) <= 3
+    1 <= number <= rules.top and 0 <= lies_about(transcript, number) <= rules.lies
   }
 
-  range_list(1, highest + 1).filter(number => lies_about(transcript, number) <= 3)
+  range_list(1, rules.top + 1).filter(number => lies_about(transcript, number) <= rules.lies)
 }
 
 // Returns the positions of the answers that are false of the number, in order.

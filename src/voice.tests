@@ -1,3 +1,4 @@
+import ./rules { Rules }
 import ./transcript { Answer }
 
 fn question_of(ends: [(Int, Int)]) -> Question {
@@ -39,7 +40,7 @@ test "a number is understood just when it has all of its commas in place, or non
 
 test "one range takes one line, and several are lined up" {
   heading = "\nQuestion 1 (1,000,000 numbers still stand)\n"
-  start = Candidates.new()
+  start = Candidates.new(Rules {})
   expect ask(question_of([(1234, 1234)]), start) == "{heading}Is your number 1,234?\n"
   expect ask(question_of([(5, 1000)]), start) == "{heading}Is your number from 5 to 1,000?\n"
   expect ask(question_of([(5, 90), (700, 700), (999, 1000)]), start)
@@ -51,7 +52,7 @@ test "the verdict repeats each false answer" {
     Answer { question: question_of([(1, 5000)]), is_yes: true },
     Answer { question: question_of([(1, 9), (4321, 4321)]), is_yes: false },
   ]
-  expect pronounce(Verdict { number: 4321, lies: [1], transcript }) == """
+  expect pronounce(Verdict { rules: Rules {}, number: 4321, lies: [1], transcript }) == """
 
     The sphinx opens her other eye.
 
@@ -65,7 +66,7 @@ test "the verdict repeats each false answer" {
 }
 
 test "she remarks once on each lie that she's sure of, and on each milestone" {
-  var candidates = Candidates.new(), banter = Banter.new()
+  var candidates = Candidates.new(Rules {}), banter = Banter.new()
   remarks = [true, false, true, true, true, true].map(is_yes => {
     candidates.record(Answer { question: question_of([(1, 500)]), is_yes })
     banter.remark(candidates)
@@ -78,7 +79,7 @@ test "whatever is answered, her last word on lies is that all three are spent" (
   replies: [Bool; 33],
 ) {
   var banter = Banter.new(), remarks = ""
-  _ = game.play((_, candidates) => {
+  _ = game.play(Rules {}, (_, candidates) => {
     remarks.add(banter.remark(candidates))
     replies[candidates.transcript.size]
   })
@@ -90,7 +91,7 @@ test "whatever is answered, her last word on lies is that all three are spent" (
 
 test "she still invites a lie from a player who may have one left" {
   var banter = Banter.new(), remarks = ""
-  _ = game.play((question, candidates) => {
+  _ = game.play(Rules {}, (question, candidates) => {
     remarks.add(banter.remark(candidates))
     question.has(1000)
   })

@@ -5,41 +5,41 @@
 // weight of 2^q. The weights after a yes and after a no add up to the weight before the question,
 // so the best that a question can do is to halve it.
 import ./question { Question, highest }
-import ./rules { QuestionsLeft, max_lies, max_questions }
+import ./rules { Lies, QuestionsLeft, Rules, max_lies, max_questions }
 import ./transcript { Answer, lies_about, survivors }
 
 // Item i is a number of survivors that contradict i answers.
 pub type Census = [Int; max_lies + 1]
 
-pub spec fn census_after(transcript: [Answer]) -> Census {
+pub spec fn census_after(rules: Rules, transcript: [Answer]) -> Census {
   [
-    count_kind(transcript, 0),
-    count_kind(transcript, 1),
-    count_kind(transcript, 2),
-    count_kind(transcript, 3),
+    count_kind(rules, transcript, 0),
+    count_kind(rules, transcript, 1),
+    count_kind(rules, transcript, 2),
+    count_kind(rules, transcript, 3),
   ]
 }
 
 // The census of just the survivors that the question asks about.
-pub spec fn share_in(transcript: [Answer], question: Question) -> Census {
+pub spec fn share_in(rules: Rules, transcript: [Answer], question: Question) -> Census {
   [
-    count_inside(transcript, question, 0),
-    count_inside(transcript, question, 1),
-    count_inside(transcript, question, 2),
-    count_inside(transcript, question, 3),
+    count_inside(rules, transcript, question, 0),
+    count_inside(rules, transcript, question, 1),
+    count_inside(rules, transcript, question, 2),
+    count_inside(rules, transcript, question, 3),
   ]
 }
 
-pub spec fn count_kind(transcript: [Answer], lies: Int) -> Int {
+pub spec fn count_kind(rules: Rules, transcript: [Answer], lies: Int) -> Int {
   claim 0 <= result <= highest
 
-  survivors(transcript).count(number => lies_about(transcript, number) == lies)
+  survivors(rules, transcript).count(number => lies_about(transcript, number) == lies)
 }
 
-pub spec fn count_inside(transcript: [Answer], question: Question, lies: Int) -> Int {
-  claim 0 <= result <= count_kind(transcript, lies)
+pub spec fn count_inside(rules: Rules, transcript: [Answer], question: Question, lies: Int) -> Int {
+  claim 0 <= result <= count_kind(rules, transcript, lies)
 
-  survivors(transcript)
+  survivors(rules, transcript)
     .count(number => lies_about(transcript, number) == lies and question.has(number))
 }
 
@@ -50,25 +50,25 @@ pub spec fn ways(questions: Int, lies: Int) -> Int {
   ways(questions - 1, lies) + ways(questions - 1, lies - 1)
 }
 
-pub spec fn weight(transcript: [Answer]) -> Int {
-  left = 33 - transcript.size
-  count_kind(transcript, 0) * ways(left, 3)
-    + count_kind(transcript, 1) * ways(left, 2)
-    + count_kind(transcript, 2) * ways(left, 1)
-    + count_kind(transcript, 3) * ways(left, 0)
+pub spec fn weight(rules: Rules, transcript: [Answer]) -> Int {
+  left = rules.promise() - transcript.size
+  count_kind(rules, transcript, 0) * ways(left, rules.lies)
+    + count_kind(rules, transcript, 1) * ways(left, rules.lies - 1)
+    + count_kind(rules, transcript, 2) * ways(left, rules.lies - 2)
+    + count_kind(rules, transcript, 3) * ways(left, rules.lies - 3)
 }
 
 // How far apart the weights after a yes and after a no would be.
-pub spec fn imbalance(transcript: [Answer], question: Question) -> Int {
+pub spec fn imbalance(rules: Rules, transcript: [Answer], question: Question) -> Int {
   opaque
-  yes = weight(transcript + [Answer { question, is_yes: true }])
-  no = weight(transcript + [Answer { question, is_yes: false }])
+  yes = weight(rules, transcript + [Answer { question, is_yes: true }])
+  no = weight(rules, transcript + [Answer { question, is_yes: false }])
   max(yes - no, no - yes)
 }
 
-pub spec fn splits_best(transcript: [Answer], question: Question) -> Bool {
+pub spec fn splits_best(rules: Rules, transcript: [Answer], question: Question) -> Bool {
   every other: Question {
-    imbalance(transcript, question) <= imbalance(transcript, other)
+    imbalance(rules, transcript, question) <= imbalance(rules, transcript, other)
   }
 }
 
@@ -84,16 +84,22 @@ fn pascals_triangle() -> [[Int; max_lies + 1]; max_questions + 1] {
   rows
 }
 
-// Returns how many of each kind of survivor the next question should include.
+// A survivor weighs this much more after an answer that it agrees with than after the other.
+pub fn swing_of(questions_left: QuestionsLeft, lies_left: Int) -> Int {
+  if lies_left < 0 { 0 } else { choose[questions_left - 1][lies_left] }
+}
+
+// Returns how many of each kind of survivor the next question should include, in a game that
+// allows this many lies.
 //
 // It settles the heaviest kind first, and lets each lighter kind make up for what's uneven so far.
 // That isn't the best split of every census, but it is of every one that a game can reach, as
 // proofs/strategy.stet shows.
-pub fn even_share(census: Census, questions_left: QuestionsLeft) -> Census {
+pub fn even_share(census: Census, questions_left: QuestionsLeft, allowed: Lies) -> Census {
   require census.all(count => count >= 0)
   proved require every count in census { 0 <= count <= highest }
   claim every lies in 0..=max_lies { 0 <= result[lies] <= census[lies] }
-  claim result == greedy_share(census, questions_left)
+  claim result == greedy_share(census, questions_left, allowed)
   claim never panics
 
   var share = [0; max_lies + 1]
@@ -101,18 +107,23 @@ pub fn even_share(census: Census, questions_left: QuestionsLeft) -> Census {
   for lies, count in census {
     // No swing is over 5,000, so nothing here overflows.
     invariant -lies * 5000 * highest <= tilt <= lies * 5000 * highest
-    invariant tilt == tilt_before(census, questions_left, lies)
+    invariant tilt == tilt_before(census, questions_left, allowed, lies)
     invariant every kind in 0..=max_lies {
       share[kind]
         == if kind < lies {
-          greedy_count(census, questions_left, kind, tilt_before(census, questions_left, kind))
+          greedy_count(
+            census,
+            questions_left,
+            allowed,
+            kind,
+            tilt_before(census, questions_left, allowed, kind),
+          )
         } else {
           0
         }
     }
 
-    // A survivor weighs this much more after an answer that it agrees with than after the other.
-    swing = choose[questions_left - 1][max_lies - lies]
+    swing = swing_of(questions_left, allowed - lies)
     prove 0 <= swing <= 5000
     if swing == 0 { continue }
 
@@ -125,29 +136,64 @@ pub fn even_share(census: Census, questions_left: QuestionsLeft) -> Census {
 }
 
 // These say what `even_share` does without a loop, so that the prover can work it out for a census.
-pub spec fn greedy_share(census: Census, questions_left: QuestionsLeft) -> Census {
+pub spec fn greedy_share(census: Census, questions_left: QuestionsLeft, allowed: Lies) -> Census {
   [
-    greedy_count(census, questions_left, 0, tilt_before(census, questions_left, 0)),
-    greedy_count(census, questions_left, 1, tilt_before(census, questions_left, 1)),
-    greedy_count(census, questions_left, 2, tilt_before(census, questions_left, 2)),
-    greedy_count(census, questions_left, 3, tilt_before(census, questions_left, 3)),
+    greedy_count(
+      census,
+      questions_left,
+      allowed,
+      0,
+      tilt_before(census, questions_left, allowed, 0),
+    ),
+    greedy_count(
+      census,
+      questions_left,
+      allowed,
+      1,
+      tilt_before(census, questions_left, allowed, 1),
+    ),
+    greedy_count(
+      census,
+      questions_left,
+      allowed,
+      2,
+      tilt_before(census, questions_left, allowed, 2),
+    ),
+    greedy_count(
+      census,
+      questions_left,
+      allowed,
+      3,
+      tilt_before(census, questions_left, allowed, 3),
+    ),
   ]
 }
 
-spec fn greedy_count(census: Census, questions_left: QuestionsLeft, lies: Int, tilt: Int) -> Int {
+spec fn greedy_count(
+  census: Census,
+  questions_left: QuestionsLeft,
+  allowed: Lies,
+  lies: Int,
+  tilt: Int,
+) -> Int {
   require 0 <= lies <= max_lies
 
-  swing = choose[questions_left - 1][max_lies - lies]
+  swing = swing_of(questions_left, allowed - lies)
   if swing <= 0 { return 0 }
   max(0, min(((census[lies] + 1) * swing - tilt).floor_div(2 * swing), census[lies]))
 }
 
-spec fn tilt_before(census: Census, questions_left: QuestionsLeft, lies: Int) -> Int {
+spec fn tilt_before(
+  census: Census,
+  questions_left: QuestionsLeft,
+  allowed: Lies,
+  lies: Int,
+) -> Int {
   require 0 <= lies <= max_lies + 1
 
   if lies == 0 { return 0 }
   kind = lies - 1
-  tilt = tilt_before(census, questions_left, kind)
-  swing = choose[questions_left - 1][max_lies - kind]
-  tilt + (2 * greedy_count(census, questions_left, kind, tilt) - census[kind]) * swing
+  tilt = tilt_before(census, questions_left, allowed, kind)
+  swing = swing_of(questions_left, allowed - kind)
+  tilt + (2 * greedy_count(census, questions_left, allowed, kind, tilt) - census[kind]) * swing
 }

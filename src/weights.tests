@@ -37,7 +37,7 @@ fn reachable_states() -> List<State> {
     State { census, questions_left } = states[at]
     at += 1
     if census.sum() <= 1 or questions_left == 0 { continue }
-    for next in outcomes(census, even_share(census, questions_left)) {
+    for next in outcomes(census, even_share(census, questions_left, 3)) {
       _ = states.push_unique(State { census: next, questions_left: questions_left - 1 })
     }
   }
@@ -59,7 +59,7 @@ test "in every possible game, no question could split the weight more evenly" {
     census = state.census
     if census.sum() == 1 { continue }
     weights = weights_of(state.questions_left - 1)
-    chosen = unevenness(census, even_share(census, state.questions_left), weights)
+    chosen = unevenness(census, even_share(census, state.questions_left, 3), weights)
 
     // The two weights have a fixed sum, so if they differ by 1, they can't be made equal.
     if chosen > 1 { expect chosen == least_unevenness(census, weights) }
@@ -87,8 +87,15 @@ fn least_unevenness(census: Census, weights: Census) -> Int {
 }
 
 test "lighter survivors make up for an odd heavy one" {
-  expect even_share([highest, 0, 0, 0], 33) == [500_000, 0, 0, 0]
+  expect even_share([highest, 0, 0, 0], 33, 3) == [500_000, 0, 0, 0]
 
   // The one with no lies has a swing of 84, and the others have swings of 36, 9 and 1.
-  expect even_share([1, 1, 4, 20], 10) == [1, 0, 0, 4]
+  expect even_share([1, 1, 4, 20], 10, 3) == [1, 0, 0, 4]
+}
+
+test "the swings count the lies that this game allows" {
+  // With one lie and 7 questions the swings are 6 and 1, and with three lies they're 20 and 15.
+  expect even_share([1, 10, 0, 0], 7, 1) == [1, 2, 0, 0]
+  expect even_share([1, 10, 0, 0], 7, 3) == [1, 4, 0, 0]
+  expect even_share([5, 0, 0, 0], 3, 0) == [3, 0, 0, 0]
 }

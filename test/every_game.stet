@@ -1,4 +1,5 @@
-// Tries both answers to every question, and so covers every game that can be played.
+// Tries both answers to every question, and so covers all the ways that each of the 24 games can
+// go.
 //
 // There are billions of games, but the sphinx's choices depend only on the turn and on the order of
 // the survivors' kinds. Games that agree on those go on alike, so one of them stands for the rest.
@@ -8,6 +9,7 @@ import /src/candidates { Candidates, Run }
 import /src/game
 import /src/necklace
 import /src/question { Question }
+import /src/rules { all_rules }
 import /src/transcript { Answer }
 import /src/weights { Census }
 
@@ -17,7 +19,8 @@ fn Walk.visit(edit self, candidates: Candidates) {
   if candidates.sole_survivor() is not none { return }
   if candidates.runs.is_empty() { panic("no number is left") }
   asked = candidates.transcript.size
-  if asked >= 33 { panic("33 questions weren't enough") }
+  rules = candidates.rules
+  if asked >= rules.promise() { panic("{asked} questions weren't enough") }
 
   blocks = game.blocks_of(candidates.runs)
   var position = blocks.map(block => u32(4 * block.size + block.lies))
@@ -31,7 +34,7 @@ fn Walk.visit(edit self, candidates: Candidates) {
   if not (1 <= question.ranges.size <= 3) { panic("a question has {question.ranges.size} ranges") }
   @questions_by_ranges[question.ranges.size] += 1
 
-  share = weights.even_share(necklace.census_of(blocks), 33 - asked)
+  share = weights.even_share(necklace.census_of(blocks), rules.promise() - asked, rules.lies)
   if not divide(candidates.runs, question).has(share) { panic("a question misses the even share") }
 
   for is_yes in [true, false] {
@@ -57,9 +60,11 @@ fn divide(runs: [Run], question: Question) -> [Census; 2] {
 }
 
 fn main() {
-  var walk = Walk {}
-  walk.visit(Candidates.new())
-  Console.print(
-    "{walk.seen.size} positions, with 1, 2 and 3 ranges: {walk.questions_by_ranges[1..]}"
-  )
+  for rules in all_rules {
+    var walk = Walk {}
+    walk.visit(Candidates.new(rules))
+    Console.print(
+      "{rules}: {walk.seen.size} positions, with 1, 2 and 3 ranges: {walk.questions_by_ranges[1..]}"
+    )
+  }
 }

@@ -24,21 +24,21 @@ proof fn numbers_start_with(runs: [Run], count: Int) {
   if count < runs.size { numbers_start_with(runs[..runs.size - 1], count) }
 }
 
-proof fn survivors_are_in_order(transcript: [Answer]) {
-  claim is_rising(survivors(transcript))
+proof fn survivors_are_in_order(rules: Rules, transcript: [Answer]) {
+  claim is_rising(survivors(rules, transcript))
 
-  survivors_below_are_in_order(transcript, highest + 1)
-  unfold survivors(transcript)
+  survivors_below_are_in_order(transcript, rules.lies, rules.top + 1)
+  unfold survivors(rules, transcript)
 }
 
-proof fn survivors_below_are_in_order(transcript: [Answer], end: Int) {
+proof fn survivors_below_are_in_order(transcript: [Answer], allowed: Lies, end: Int) {
   require 1 <= end <= highest + 1
   decreases end
 
-  spec below = range_list(1, end).filter(number => lies_about(transcript, number) <= 3)
+  spec below = range_list(1, end).filter(number => lies_about(transcript, number) <= allowed)
   claim is_rising(below) and every number in below { number < end }
 
-  if end > 1 { survivors_below_are_in_order(transcript, end - 1) }
+  if end > 1 { survivors_below_are_in_order(transcript, allowed, end - 1) }
 }
 
 proof fn kinds_are_counted(runs: [Run], transcript: [Answer]) {
@@ -64,10 +64,11 @@ proof fn beads_are_counted(blocks: [Block], lies: Int) {
 proof fn blocks_match_the_transcript(candidates: Candidates, blocks: [Block]) {
   require beads(blocks) == kinds_in(candidates.runs)
 
+  spec rules = candidates.rules
   spec transcript = candidates.transcript
-  claim beads(blocks) == survivors(transcript).map(number => lies_about(transcript, number))
+  claim beads(blocks) == survivors(rules, transcript).map(number => lies_about(transcript, number))
   claim every lies in 0..=3 {
-    count_in(blocks, lies) == weights.count_kind(transcript, lies)
+    count_in(blocks, lies) == weights.count_kind(rules, transcript, lies)
   } by {
     beads_are_counted(blocks, lies)
   }
@@ -135,8 +136,10 @@ proof fn kinds_fill_the_row(blocks: [Block]) {
 }
 
 // The question is about just the survivors in the second piece, the fourth and so on.
-spec fn follows(question: Question, cuts: [Int], transcript: [Answer]) -> Bool {
-  every rank, number in survivors(transcript) { question.has(number) == (side_of(cuts, rank) == 1) }
+spec fn follows(question: Question, cuts: [Int], rules: Rules, transcript: [Answer]) -> Bool {
+  every rank, number in survivors(rules, transcript) {
+    question.has(number) == (side_of(cuts, rank) == 1)
+  }
 }
 
 proof fn question_holds_a_side(
@@ -145,17 +148,25 @@ proof fn question_holds_a_side(
   cuts: [Int],
   question: Question,
 ) {
+  spec rules = candidates.rules
   spec transcript = candidates.transcript
 
-  require beads(blocks) == kinds_in(candidates.runs), follows(question, cuts, transcript)
+  require beads(blocks) == kinds_in(candidates.runs), follows(question, cuts, rules, transcript)
 
   claim every lies in 0..=3 {
-    census_after(transcript)[lies] == count_in(blocks, lies)
-      and share_in(transcript, question)[lies] == count_on(beads(blocks), cuts, 1, lies)
+    census_after(rules, transcript)[lies] == count_in(blocks, lies)
+      and share_in(rules, transcript, question)[lies] == count_on(beads(blocks), cuts, 1, lies)
       and count_on(beads(blocks), cuts, 0, lies) + count_on(beads(blocks), cuts, 1, lies)
         == count_in(blocks, lies)
   } by {
     blocks_match_the_transcript(candidates, blocks)
-    sides_match_the_question(survivors(transcript), beads(blocks), cuts, transcript, question, lies)
+    sides_match_the_question(
+      survivors(rules, transcript),
+      beads(blocks),
+      cuts,
+      transcript,
+      question,
+      lies,
+    )
   }
 }

@@ -1,5 +1,5 @@
-// Why games that have the same blocks on the same turn go on alike. test/every_game.stet relies on
-// this when it lets one game stand for all of them.
+// Why games that have the same rules, and the same blocks on the same turn, go on alike.
+// test/every_game.stet relies on this when it lets one game stand for all of them.
 part of game
 
 // No two neighbors are of the same kind.
@@ -8,11 +8,13 @@ pub spec fn are_joined(blocks: [Block]) -> Bool {
 }
 
 pub spec fn are_at_same_position(a: Candidates, b: Candidates) -> Bool {
-  a.transcript.size == b.transcript.size and kinds_in(a.runs) == kinds_in(b.runs)
+  a.rules == b.rules
+    and a.transcript.size == b.transcript.size
+    and kinds_in(a.runs) == kinds_in(b.runs)
 }
 
 pub proof fn same_position_means_same_blocks(a: Candidates, b: Candidates) {
-  require a.transcript.size == b.transcript.size
+  require a.rules == b.rules, a.transcript.size == b.transcript.size
   require numbers_in(a.runs).size <= highest, numbers_in(b.runs).size <= highest
   claim are_at_same_position(a, b) == (blocks_of(a.runs) == blocks_of(b.runs))
 
@@ -30,10 +32,11 @@ pub proof fn games_go_on_alike(
   answer_a: Answer,
   answer_b: Answer,
 ) {
-  require are_at_same_position(a, b), a.transcript.size < max_questions
+  require are_at_same_position(a, b), a.questions_left() > 0
   require next_question(a) returns _, next_question(a) == answer_a.question
   require next_question(b) returns _, next_question(b) == answer_b.question
   require answer_a.is_yes == answer_b.is_yes
+  require next_a.rules == a.rules, next_b.rules == b.rules
   require next_a.transcript == a.transcript + [answer_a],
     next_b.transcript == b.transcript + [answer_b]
   claim answer_a.question.ranges.size == answer_b.question.ranges.size
@@ -41,7 +44,7 @@ pub proof fn games_go_on_alike(
 
   runs_list_the_survivors(a)
   same_position_means_same_blocks(a, b)
-  cuts = cuts_for(blocks_of(a.runs), max_questions - a.transcript.size)
+  cuts = cuts_for(blocks_of(a.runs), a.questions_left(), a.rules.lies)
   question_follows_the_cuts(a)
   question_follows_the_cuts(b)
   cuts_decide_the_next_row(a, cuts, answer_a, next_a)
@@ -49,19 +52,20 @@ pub proof fn games_go_on_alike(
 }
 
 proof fn question_follows_the_cuts(candidates: Candidates) {
-  require candidates.transcript.size < max_questions, numbers_in(candidates.runs).size <= highest
+  require candidates.questions_left() > 0, numbers_in(candidates.runs).size <= highest
   require next_question(candidates) returns _
 
-  spec cuts = cuts_for(blocks_of(candidates.runs), max_questions - candidates.transcript.size)
-  claim follows(next_question(candidates), cuts, candidates.transcript)
+  spec cuts =
+    cuts_for(blocks_of(candidates.runs), candidates.questions_left(), candidates.rules.lies)
+  claim follows(next_question(candidates), cuts, candidates.rules, candidates.transcript)
   claim next_question(candidates).ranges.size == cuts.size / 2
 
   runs_list_the_survivors(candidates)
-  survivors_are_in_order(candidates.transcript)
+  survivors_are_in_order(candidates.rules, candidates.transcript)
   unfold next_question
   prove next_question(candidates) == question_between(
     candidates.runs,
-    cuts_for(blocks_of(candidates.runs), max_questions - candidates.transcript.size),
+    cuts_for(blocks_of(candidates.runs), candidates.questions_left(), candidates.rules.lies),
   )
 }
 
@@ -91,43 +95,54 @@ proof fn last_block_is_the_last_stretch(blocks: [Block]) {
   }
 }
 
-spec fn row_after(row: [Int], cuts: [Int], is_yes: Bool) -> [Int] {
+spec fn row_after(row: [Int], cuts: [Int], is_yes: Bool, allowed: Lies) -> [Int] {
   last = row.last() else return []
   lies = last + Int((side_of(cuts, row.size - 1) == 1) != is_yes)
-  row_after(row[..row.size - 1], cuts, is_yes) + if lies <= 3 { [lies] } else { [] }
+  row_after(row[..row.size - 1], cuts, is_yes, allowed) + if lies <= allowed { [lies] } else { [] }
 }
 
 proof fn cuts_decide_the_next_row(now: Candidates, cuts: [Int], answer: Answer, next: Candidates) {
-  require follows(answer.question, cuts, now.transcript)
+  require follows(answer.question, cuts, now.rules, now.transcript), next.rules == now.rules
   claim if next.transcript == now.transcript + [answer] {
-    kinds_in(next.runs) == row_after(kinds_in(now.runs), cuts, answer.is_yes)
+    kinds_in(next.runs) == row_after(kinds_in(now.runs), cuts, answer.is_yes, now.rules.lies)
   } by {
     runs_list_the_survivors(now)
     kinds_are_counted(now.runs, now.transcript)
     kinds_are_counted(next.runs, next.transcript)
     numbers_follow_the_row(
-      survivors(now.transcript),
+      survivors(now.rules, now.transcript),
       kinds_in(now.runs),
       cuts,
       now.transcript,
       answer,
+      now.rules.lies,
     )
-    the_dropped_stay_dropped(range_list(1, highest + 1), now.transcript, answer)
-    unfold survivors(now.transcript)
-    unfold survivors(next.transcript)
+    the_dropped_stay_dropped(
+      range_list(1, now.rules.top + 1),
+      now.transcript,
+      answer,
+      now.rules.lies,
+    )
+    unfold survivors(now.rules, now.transcript)
+    unfold survivors(next.rules, next.transcript)
   }
 }
 
-proof fn the_dropped_stay_dropped(numbers: [Int], transcript: [Answer], answer: Answer) {
+proof fn the_dropped_stay_dropped(
+  numbers: [Int],
+  transcript: [Answer],
+  answer: Answer,
+  allowed: Lies,
+) {
   require every number in numbers { 1 <= number <= highest }
   decreases numbers.size
 
-  spec before = numbers.filter(number => lies_about(transcript, number) <= 3)
-  claim numbers.filter(number => lies_about(transcript + [answer], number) <= 3)
-    == before.filter(number => lies_about(transcript + [answer], number) <= 3)
+  spec before = numbers.filter(number => lies_about(transcript, number) <= allowed)
+  claim numbers.filter(number => lies_about(transcript + [answer], number) <= allowed)
+    == before.filter(number => lies_about(transcript + [answer], number) <= allowed)
 
   if numbers.size > 0 {
-    the_dropped_stay_dropped(numbers[..numbers.size - 1], transcript, answer)
+    the_dropped_stay_dropped(numbers[..numbers.size - 1], transcript, answer, allowed)
   }
 }
 
@@ -137,6 +152,7 @@ proof fn numbers_follow_the_row(
   cuts: [Int],
   transcript: [Answer],
   answer: Answer,
+  allowed: Lies,
 ) {
   require row.size == numbers.size, every number in numbers { 1 <= number <= highest }
   require every rank, number in numbers {
@@ -146,12 +162,12 @@ proof fn numbers_follow_the_row(
 
   decreases numbers.size
 
-  spec left = numbers.filter(number => lies_about(transcript + [answer], number) <= 3)
+  spec left = numbers.filter(number => lies_about(transcript + [answer], number) <= allowed)
   claim left.map(number => lies_about(transcript + [answer], number))
-    == row_after(row, cuts, answer.is_yes)
+    == row_after(row, cuts, answer.is_yes, allowed)
 
   if numbers.last() is some(number) {
     rank = numbers.size - 1
-    numbers_follow_the_row(numbers[..rank], row[..rank], cuts, transcript, answer)
+    numbers_follow_the_row(numbers[..rank], row[..rank], cuts, transcript, answer, allowed)
   }
 }

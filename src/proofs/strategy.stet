@@ -1,32 +1,36 @@
-// Why even shares leave exactly one number within 33 questions, and why none is more even.
+// Why even shares leave exactly one number within her promise, and why none is more even.
 //
-// A question's share depends only on the census and the number of questions left, and so does the
-// census after each answer. Few such states can be reached, so the build lists them all. The
-// prover takes nothing in that list on trust: it works out each state's share, and checks that
+// A question's share depends only on the census, the questions left and the lies allowed, and so
+// does the census after each answer. Few such states can be reached, so the build lists them all.
+// The prover takes nothing in that list on trust: it works out each state's share, and checks that
 // neither answer leads off the list. Nothing here runs during a game.
 import ../question { Question, highest }
-import ../rules { QuestionsLeft, max_questions }
+import ../rules { Lies, Rules, all_rules, max_questions }
 import ../transcript { Answer, lies_about, survivors }
 import ../weights {
-  Census, census_after, choose, count_inside, count_kind, imbalance, share_in, splits_best, ways,
+  Census, census_after, choose, count_inside, count_kind, imbalance, share_in, splits_best,
+  swing_of, ways,
 }
 import ../game { holds_even_share }
 
-data State { census: Census, questions_left: Int }
+data State { census: Census, questions_left: Int, allowed: Lies }
 
 // `next` has the positions of the states that the two answers lead to, unless the game is over.
 data Row { state: State, next: [Int; 2] }
 
-const start = State { census: [highest, 0, 0, 0], questions_left: max_questions }
 const rows = list_rows()
 
+fn start_of(rules: Rules) -> State {
+  State { census: [rules.top, 0, 0, 0], questions_left: rules.promise(), allowed: rules.lies }
+}
+
 // The census after an answer that these survivors agree with, and the others don't.
-fn outcome(census: Census, agreeing: Census) -> Census {
+fn outcome(census: Census, agreeing: Census, allowed: Lies) -> Census {
   [
     agreeing[0],
-    agreeing[1] + census[0] - agreeing[0],
-    agreeing[2] + census[1] - agreeing[1],
-    agreeing[3] + census[2] - agreeing[2],
+    if allowed < 1 { 0 } else { agreeing[1] + census[0] - agreeing[0] },
+    if allowed < 2 { 0 } else { agreeing[2] + census[1] - agreeing[1] },
+    if allowed < 3 { 0 } else { agreeing[3] + census[2] - agreeing[2] },
   ]
 }
 
@@ -37,7 +41,11 @@ fn rest_of(census: Census, share: Census) -> Census {
 fn standing(census: Census) -> Int { census[0] + census[1] + census[2] + census[3] }
 
 fn successor(state: State, agreeing: Census) -> State {
-  State { census: outcome(state.census, agreeing), questions_left: state.questions_left - 1 }
+  State {
+    census: outcome(state.census, agreeing, state.allowed),
+    questions_left: state.questions_left - 1,
+    allowed: state.allowed,
+  }
 }
 
 fn goes_on(state: State) -> Bool {
@@ -45,11 +53,11 @@ fn goes_on(state: State) -> Bool {
 }
 
 fn list_rows() -> List<Row> {
-  var found: List<Row> = [Row { state: start, next: [0, 0] }], at = 0
+  var found = all_rules.map(rules => Row { state: start_of(rules), next: [0, 0] }), at = 0
   while at < found.size {
     state = found[at].state
     if goes_on(state) and state.census.all(count => 0 <= count <= highest) {
-      share = weights.even_share(state.census, state.questions_left)
+      share = weights.even_share(state.census, state.questions_left, state.allowed)
       for answer, agreeing in [share, rest_of(state.census, share)] {
         next = successor(state, agreeing)
         position = found.find_where(row => row.state == next) else found.size
@@ -67,7 +75,7 @@ fn list_rows() -> List<Row> {
 spec fn is_safe(row: Row) -> Bool {
   Row { state, next } = row
   if not goes_on(state) { return standing(state.census) == 1 }
-  share = weights.greedy_share(state.census, state.questions_left)
+  share = weights.greedy_share(state.census, state.questions_left, state.allowed)
   is_listed_at(successor(state, share), next[0])
     and is_listed_at(successor(state, rest_of(state.census, share)), next[1])
 }
@@ -82,121 +90,147 @@ proof fn row_is_safe(at: Int) {
 }
 
 // The game is at one of the listed states.
-pub spec fn is_on_course(transcript: [Answer]) -> Bool {
+pub spec fn is_on_course(rules: Rules, transcript: [Answer]) -> Bool {
   opaque
-  transcript.size <= max_questions and any row in rows { row.state == state_after(transcript) }
+  transcript.size <= rules.promise()
+    and any row in rows { row.state == state_after(rules, transcript) }
 }
 
-spec fn state_after(transcript: [Answer]) -> State {
-  require transcript.size <= max_questions
+spec fn state_after(rules: Rules, transcript: [Answer]) -> State {
+  require transcript.size <= rules.promise()
 
-  State { census: census_after(transcript), questions_left: max_questions - transcript.size }
+  State {
+    census: census_after(rules, transcript),
+    questions_left: rules.promise() - transcript.size,
+    allowed: rules.lies,
+  }
 }
 
-pub proof fn starts_on_course(transcript: [Answer]) {
+pub proof fn starts_on_course(rules: Rules, transcript: [Answer]) {
   require transcript.size == 0
-  claim is_on_course(transcript) and survivors(transcript).size == highest
+  claim is_on_course(rules, transcript) and survivors(rules, transcript).size == rules.top
 
-  filter_all(range_list(1, highest + 1), number => lies_about(transcript, number) <= 3)
-  unfold survivors(transcript)
-  prove every number in survivors(transcript) { lies_about(transcript, number) == 0 }
+  filter_all(range_list(1, rules.top + 1), number => lies_about(transcript, number) <= rules.lies)
+  unfold survivors(rules, transcript)
+  prove every number in survivors(rules, transcript) { lies_about(transcript, number) == 0 }
 
-  // So the game begins at the first row.
-  prove state_after(transcript) == rows[0].state
+  // So the game begins at one of the first rows.
+  prove state_after(rules, transcript) == start_of(rules)
+  prove any row in rows { row.state == start_of(rules) } by { cases rules.top, rules.lies }
 }
 
-proof fn census_adds_up(transcript: [Answer]) {
-  claim standing(census_after(transcript)) == survivors(transcript).size
+proof fn census_adds_up(rules: Rules, transcript: [Answer]) {
+  claim standing(census_after(rules, transcript)) == survivors(rules, transcript).size
 }
 
-pub proof fn has_a_question_left(transcript: [Answer]) {
-  require is_on_course(transcript), survivors(transcript).size != 1
-  claim transcript.size < max_questions and survivors(transcript).size > 1
-  claim goes_on(state_after(transcript))
+pub proof fn has_a_question_left(rules: Rules, transcript: [Answer]) {
+  require is_on_course(rules, transcript), survivors(rules, transcript).size != 1
+  claim transcript.size < rules.promise() and survivors(rules, transcript).size > 1
+  claim goes_on(state_after(rules, transcript))
 
-  if rows.find_where(row => row.state == state_after(transcript)) is some(at) { row_is_safe(at) }
-  census_adds_up(transcript)
+  if rows.find_where(row => row.state == state_after(rules, transcript)) is some(at) {
+    row_is_safe(at)
+  }
+
+  census_adds_up(rules, transcript)
 }
 
 // A survivor stays of its kind if it agrees with the answer, and otherwise joins the next.
-proof fn answer_moves_the_census(transcript: [Answer], answer: Answer) {
-  spec census = census_after(transcript)
-  spec inside = share_in(transcript, answer.question)
-  claim census_after(transcript + [answer])
-    == outcome(census, if answer.is_yes { inside } else { rest_of(census, inside) })
+proof fn answer_moves_the_census(rules: Rules, transcript: [Answer], answer: Answer) {
+  spec census = census_after(rules, transcript)
+  spec inside = share_in(rules, transcript, answer.question)
+  claim census_after(rules, transcript + [answer])
+    == outcome(census, if answer.is_yes { inside } else { rest_of(census, inside) }, rules.lies)
 
-  answer_moves_a_kind(transcript, answer, 0)
-  answer_moves_a_kind(transcript, answer, 1)
-  answer_moves_a_kind(transcript, answer, 2)
-  answer_moves_a_kind(transcript, answer, 3)
-  prove count_kind(transcript, -1) == 0
+  answer_moves_a_kind(rules, transcript, answer, 0)
+  answer_moves_a_kind(rules, transcript, answer, 1)
+  answer_moves_a_kind(rules, transcript, answer, 2)
+  answer_moves_a_kind(rules, transcript, answer, 3)
+  prove count_kind(rules, transcript, -1) == 0
 }
 
-proof fn answer_moves_a_kind(transcript: [Answer], answer: Answer, lies: Int) {
+proof fn answer_moves_a_kind(rules: Rules, transcript: [Answer], answer: Answer, lies: Int) {
   require 0 <= lies <= 3
 
-  spec stay = count_inside(transcript, answer.question, lies)
-  spec come = count_inside(transcript, answer.question, lies - 1)
-  claim count_kind(transcript + [answer], lies)
-    == if answer.is_yes {
-      stay + count_kind(transcript, lies - 1) - come
+  spec stay = count_inside(rules, transcript, answer.question, lies)
+  spec come = count_inside(rules, transcript, answer.question, lies - 1)
+  claim count_kind(rules, transcript + [answer], lies)
+    == if lies > rules.lies {
+      0
+    } else if answer.is_yes {
+      stay + count_kind(rules, transcript, lies - 1) - come
     } else {
-      count_kind(transcript, lies) - stay + come
+      count_kind(rules, transcript, lies) - stay + come
     }
 
-  answer_moves_numbers(range_list(1, highest + 1), transcript, answer, lies)
-  unfold survivors(transcript)
-  unfold survivors(transcript + [answer])
+  answer_moves_numbers(range_list(1, rules.top + 1), transcript, answer, rules.lies, lies)
+  unfold survivors(rules, transcript)
+  unfold survivors(rules, transcript + [answer])
 }
 
-proof fn answer_moves_numbers(numbers: [Int], transcript: [Answer], answer: Answer, lies: Int) {
+proof fn answer_moves_numbers(
+  numbers: [Int],
+  transcript: [Answer],
+  answer: Answer,
+  allowed: Lies,
+  lies: Int,
+) {
   require 0 <= lies <= 3, every number in numbers { 1 <= number <= highest }
   decreases numbers.size
 
-  spec before = numbers.filter(number => lies_about(transcript, number) <= 3)
-  spec after = numbers.filter(number => lies_about(transcript + [answer], number) <= 3)
+  spec before = numbers.filter(number => lies_about(transcript, number) <= allowed)
+  spec after = numbers.filter(number => lies_about(transcript + [answer], number) <= allowed)
   spec stay =
     before.count(number => lies_about(transcript, number) == lies and answer.question.has(number))
   spec come = before.count(
     number => lies_about(transcript, number) == lies - 1 and answer.question.has(number)
   )
   claim after.count(number => lies_about(transcript + [answer], number) == lies)
-    == if answer.is_yes {
+    == if lies > allowed {
+      0
+    } else if answer.is_yes {
       stay + before.count(number => lies_about(transcript, number) == lies - 1) - come
     } else {
       before.count(number => lies_about(transcript, number) == lies) - stay + come
     }
 
   if numbers.last() is some(number) {
-    answer_moves_numbers(numbers[..numbers.size - 1], transcript, answer, lies)
+    answer_moves_numbers(numbers[..numbers.size - 1], transcript, answer, allowed, lies)
     prove lies_about(transcript + [answer], number)
       == lies_about(transcript, number) + Int(answer.question.has(number) != answer.is_yes)
   }
 }
 
-pub proof fn stays_on_course(transcript: [Answer], answer: Answer) {
-  require is_on_course(transcript), survivors(transcript).size != 1
-  require transcript.size < max_questions, holds_even_share(transcript, answer.question)
-  claim is_on_course(transcript + [answer])
+pub proof fn stays_on_course(rules: Rules, transcript: [Answer], answer: Answer) {
+  require is_on_course(rules, transcript), survivors(rules, transcript).size != 1
+  require transcript.size < rules.promise(), holds_even_share(rules, transcript, answer.question)
+  claim is_on_course(rules, transcript + [answer])
 
-  has_a_question_left(transcript)
-  answer_moves_the_census(transcript, answer)
-  unfold is_on_course(transcript)
-  if rows.find_where(row => row.state == state_after(transcript)) is some(at) { row_is_safe(at) }
+  has_a_question_left(rules, transcript)
+  answer_moves_the_census(rules, transcript, answer)
+  unfold is_on_course(rules, transcript)
+  if rows.find_where(row => row.state == state_after(rules, transcript)) is some(at) {
+    row_is_safe(at)
+  }
 }
 
 // What these survivors add to the weight by agreeing with an answer.
-spec fn swing(questions_left: QuestionsLeft, a: Int, b: Int, c: Int, d: Int) -> Int {
-  swings = choose[questions_left - 1]
-  a * swings[3] + b * swings[2] + c * swings[1] + d * swings[0]
+spec fn swing(state: State, a: Int, b: Int, c: Int, d: Int) -> Int {
+  require goes_on(state)
+
+  State { questions_left, allowed, .. } = state
+  a * swing_of(questions_left, allowed)
+    + b * swing_of(questions_left, allowed - 1)
+    + c * swing_of(questions_left, allowed - 2)
+    + d * swing_of(questions_left, allowed - 3)
 }
 
 spec fn gap(state: State, a: Int, b: Int, c: Int, d: Int) -> Int {
   require goes_on(state)
 
-  State { census, questions_left } = state
-  whole = swing(questions_left, census[0], census[1], census[2], census[3])
-  tilt = 2 * swing(questions_left, a, b, c, d) - whole
+  census = state.census
+  whole = swing(state, census[0], census[1], census[2], census[3])
+  tilt = 2 * swing(state, a, b, c, d) - whole
   max(tilt, -tilt)
 }
 
@@ -205,7 +239,7 @@ spec fn gap(state: State, a: Int, b: Int, c: Int, d: Int) -> Int {
 spec fn is_most_even(state: State) -> Bool {
   if not goes_on(state) { return true }
   census = state.census
-  share = weights.greedy_share(census, state.questions_left)
+  share = weights.greedy_share(census, state.questions_left, state.allowed)
   chosen = gap(state, share[0], share[1], share[2], share[3])
   chosen <= 1 or every a in 0..=census[0] {
     every b in 0..=census[1] {
@@ -240,41 +274,46 @@ proof fn choose_counts_exact_lies(questions: Int) {
   }
 }
 
-proof fn imbalance_is_the_gap(transcript: [Answer], question: Question) {
-  require transcript.size < max_questions, goes_on(state_after(transcript))
+proof fn imbalance_is_the_gap(rules: Rules, transcript: [Answer], question: Question) {
+  require transcript.size < rules.promise(), goes_on(state_after(rules, transcript))
 
-  spec inside = share_in(transcript, question)
-  claim imbalance(transcript, question)
-    == gap(state_after(transcript), inside[0], inside[1], inside[2], inside[3])
+  spec inside = share_in(rules, transcript, question)
+  claim imbalance(rules, transcript, question)
+    == gap(state_after(rules, transcript), inside[0], inside[1], inside[2], inside[3])
 
-  answer_moves_the_census(transcript, Answer { question, is_yes: true })
-  answer_moves_the_census(transcript, Answer { question, is_yes: false })
-  choose_counts_exact_lies(max_questions - 1 - transcript.size)
+  answer_moves_the_census(rules, transcript, Answer { question, is_yes: true })
+  answer_moves_the_census(rules, transcript, Answer { question, is_yes: false })
+  choose_counts_exact_lies(rules.promise() - 1 - transcript.size)
 }
 
-proof fn other_is_no_more_even(transcript: [Answer], question: Question, other: Question) {
-  require is_on_course(transcript), survivors(transcript).size != 1
-  require transcript.size < max_questions, holds_even_share(transcript, question)
-  claim imbalance(transcript, question) <= imbalance(transcript, other)
+proof fn other_is_no_more_even(
+  rules: Rules,
+  transcript: [Answer],
+  question: Question,
+  other: Question,
+) {
+  require is_on_course(rules, transcript), survivors(rules, transcript).size != 1
+  require transcript.size < rules.promise(), holds_even_share(rules, transcript, question)
+  claim imbalance(rules, transcript, question) <= imbalance(rules, transcript, other)
 
-  has_a_question_left(transcript)
-  imbalance_is_the_gap(transcript, question)
-  imbalance_is_the_gap(transcript, other)
-  state = state_after(transcript)
-  share = weights.greedy_share(state.census, state.questions_left)
-  prove imbalance(transcript, question) == gap(state, share[0], share[1], share[2], share[3])
-  unfold is_on_course(transcript)
+  has_a_question_left(rules, transcript)
+  imbalance_is_the_gap(rules, transcript, question)
+  imbalance_is_the_gap(rules, transcript, other)
+  state = state_after(rules, transcript)
+  share = weights.greedy_share(state.census, state.questions_left, state.allowed)
+  prove imbalance(rules, transcript, question) == gap(state, share[0], share[1], share[2], share[3])
+  unfold is_on_course(rules, transcript)
   if rows.find_where(row => row.state == state) is some(at) { row_is_most_even(at) }
 }
 
-pub proof fn no_question_is_more_even(transcript: [Answer], question: Question) {
-  require is_on_course(transcript), survivors(transcript).size != 1
-  require transcript.size < max_questions, holds_even_share(transcript, question)
-  claim splits_best(transcript, question)
+pub proof fn no_question_is_more_even(rules: Rules, transcript: [Answer], question: Question) {
+  require is_on_course(rules, transcript), survivors(rules, transcript).size != 1
+  require transcript.size < rules.promise(), holds_even_share(rules, transcript, question)
+  claim splits_best(rules, transcript, question)
 
   prove every other: Question {
-    imbalance(transcript, question) <= imbalance(transcript, other)
+    imbalance(rules, transcript, question) <= imbalance(rules, transcript, other)
   } by {
-    other_is_no_more_even(transcript, question, other)
+    other_is_no_more_even(rules, transcript, question, other)
   }
 }
