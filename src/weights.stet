@@ -84,46 +84,52 @@ fn pascals_triangle() -> [[Int; max_lies + 1]; max_questions + 1] {
   rows
 }
 
-// A survivor weighs this much more after an answer that it agrees with than after the other.
-pub fn swing_of(questions_left: QuestionsLeft, lies_left: Int) -> Int {
-  if lies_left < 0 { 0 } else { choose[questions_left - 1][lies_left] }
+// Item i is how much more a survivor with i lies weighs after an answer that it agrees with than
+// after the other.
+pub type Swings = [Int; max_lies + 1]
+
+pub fn swings_for(questions_left: QuestionsLeft, allowed: Lies) -> Swings {
+  [none_more, one_more, two_more, three_more] = choose[questions_left - 1]
+  match allowed {
+    0 => [none_more, 0, 0, 0]
+    1 => [one_more, none_more, 0, 0]
+    2 => [two_more, one_more, none_more, 0]
+    3 => [three_more, two_more, one_more, none_more]
+  }
 }
 
-// Returns how many of each kind of survivor the next question should include, in a game that
-// allows this many lies.
+// Returns how many of each kind of survivor the next question should include, in a game that allows
+// this many lies.
 //
 // It settles the heaviest kind first, and lets each lighter kind make up for what's uneven so far.
-// That isn't the best split of every census, but it is of every one that a game can reach, as
+// That isn't the best split of every census, but it is of all but two that a game can reach, as
 // proofs/strategy.stet shows.
 pub fn even_share(census: Census, questions_left: QuestionsLeft, allowed: Lies) -> Census {
   require census.all(count => count >= 0)
   proved require every count in census { 0 <= count <= highest }
   claim every lies in 0..=max_lies { 0 <= result[lies] <= census[lies] }
-  claim result == greedy_share(census, questions_left, allowed)
+  claim result == chosen_share(census, questions_left, allowed)
   claim never panics
 
+  if better_share(allowed, questions_left, census) is some(better) { return better }
+
+  swings = swings_for(questions_left, allowed)
   var share = [0; max_lies + 1]
   var tilt = 0  // This is the weight after a yes, less the weight after a no.
   for lies, count in census {
     // No swing is over 5,000, so nothing here overflows.
     invariant -lies * 5000 * highest <= tilt <= lies * 5000 * highest
-    invariant tilt == tilt_before(census, questions_left, allowed, lies)
+    invariant tilt == tilt_before(census, swings, lies)
     invariant every kind in 0..=max_lies {
       share[kind]
         == if kind < lies {
-          greedy_count(
-            census,
-            questions_left,
-            allowed,
-            kind,
-            tilt_before(census, questions_left, allowed, kind),
-          )
+          greedy_count(census, swings, kind, tilt_before(census, swings, kind))
         } else {
           0
         }
     }
 
-    swing = swing_of(questions_left, allowed - lies)
+    swing = swings[lies]
     prove 0 <= swing <= 5000
     if swing == 0 { continue }
 
@@ -135,65 +141,40 @@ pub fn even_share(census: Census, questions_left: QuestionsLeft, allowed: Lies) 
   share
 }
 
+// Both come at the third question of a small game, when there are too few light survivors to make
+// up for the heavy ones. The proof fails if a game can reach any other such census.
+table better_share(allowed: Lies, questions_left: QuestionsLeft, census: Census) -> Census? {
+  3 | 11 | [2, 7, 1, 0]    => [2, 1, 0, 0]     // A top of 10. The weights differ by 5, and not 35.
+  3 | 15 | [25, 50, 25, 0] => [13, 22, 19, 0]  // A top of 100. They differ by 0, and not 14.
+  _ | _  | _               => none
+}
+
 // These say what `even_share` does without a loop, so that the prover can work it out for a census.
-pub spec fn greedy_share(census: Census, questions_left: QuestionsLeft, allowed: Lies) -> Census {
+pub spec fn chosen_share(census: Census, questions_left: QuestionsLeft, allowed: Lies) -> Census {
+  if better_share(allowed, questions_left, census) is some(better) { return better }
+
+  swings = swings_for(questions_left, allowed)
   [
-    greedy_count(
-      census,
-      questions_left,
-      allowed,
-      0,
-      tilt_before(census, questions_left, allowed, 0),
-    ),
-    greedy_count(
-      census,
-      questions_left,
-      allowed,
-      1,
-      tilt_before(census, questions_left, allowed, 1),
-    ),
-    greedy_count(
-      census,
-      questions_left,
-      allowed,
-      2,
-      tilt_before(census, questions_left, allowed, 2),
-    ),
-    greedy_count(
-      census,
-      questions_left,
-      allowed,
-      3,
-      tilt_before(census, questions_left, allowed, 3),
-    ),
+    greedy_count(census, swings, 0, tilt_before(census, swings, 0)),
+    greedy_count(census, swings, 1, tilt_before(census, swings, 1)),
+    greedy_count(census, swings, 2, tilt_before(census, swings, 2)),
+    greedy_count(census, swings, 3, tilt_before(census, swings, 3)),
   ]
 }
 
-spec fn greedy_count(
-  census: Census,
-  questions_left: QuestionsLeft,
-  allowed: Lies,
-  lies: Int,
-  tilt: Int,
-) -> Int {
+spec fn greedy_count(census: Census, swings: Swings, lies: Int, tilt: Int) -> Int {
   require 0 <= lies <= max_lies
 
-  swing = swing_of(questions_left, allowed - lies)
+  swing = swings[lies]
   if swing <= 0 { return 0 }
   max(0, min(((census[lies] + 1) * swing - tilt).floor_div(2 * swing), census[lies]))
 }
 
-spec fn tilt_before(
-  census: Census,
-  questions_left: QuestionsLeft,
-  allowed: Lies,
-  lies: Int,
-) -> Int {
+spec fn tilt_before(census: Census, swings: Swings, lies: Int) -> Int {
   require 0 <= lies <= max_lies + 1
 
   if lies == 0 { return 0 }
   kind = lies - 1
-  tilt = tilt_before(census, questions_left, allowed, kind)
-  swing = swing_of(questions_left, allowed - kind)
-  tilt + (2 * greedy_count(census, questions_left, allowed, kind, tilt) - census[kind]) * swing
+  tilt = tilt_before(census, swings, kind)
+  tilt + (2 * greedy_count(census, swings, kind, tilt) - census[kind]) * swings[kind]
 }

@@ -1,6 +1,8 @@
 // Whatever the player says, the sphinx's next share depends only on the census and the number of
-// questions left. Few such states can be reached, so these tests cover every possible game.
+// questions left in that game. Few such states can be reached, so these tests cover every possible
+// game.
 import ./question { highest }
+import ./rules { all_rules }
 
 data State { census: Census, questions_left: Int }
 
@@ -11,8 +13,14 @@ fn ways(questions: Int, lies: Int) -> Int {
   ways(questions - 1, lies) + ways(questions - 1, lies - 1)
 }
 
-fn weights_of(questions: Int) -> Census {
-  [ways(questions, 3), ways(questions, 2), ways(questions, 1), ways(questions, 0)]
+// A number with more lies than the game allows weighs nothing.
+fn weights_of(questions: Int, allowed: Int) -> Census {
+  [
+    ways(questions, allowed),
+    ways(questions, allowed - 1),
+    ways(questions, allowed - 2),
+    ways(questions, allowed - 3),
+  ]
 }
 
 fn weigh(census: Census, weights: Census) -> Int {
@@ -31,13 +39,18 @@ fn outcomes(census: Census, share: Census) -> [Census; 2] {
   [yes, no]
 }
 
-fn reachable_states() -> List<State> {
-  var states: List<State> = [State { census: [highest, 0, 0, 0], questions_left: 33 }], at = 0
+fn reachable_states(rules: Rules) -> List<State> {
+  var states: List<State> = [
+    State { census: [rules.top, 0, 0, 0], questions_left: rules.promise() },
+  ]
+  var at = 0
   while at < states.size {
     State { census, questions_left } = states[at]
     at += 1
     if census.sum() <= 1 or questions_left == 0 { continue }
-    for next in outcomes(census, even_share(census, questions_left, 3)) {
+    for outcome in outcomes(census, even_share(census, questions_left, rules.lies)) {
+      var next = outcome
+      next[rules.lies + 1..].fill(0)
       _ = states.push_unique(State { census: next, questions_left: questions_left - 1 })
     }
   }
@@ -45,8 +58,8 @@ fn reachable_states() -> List<State> {
   states
 }
 
-test "every possible game is down to exactly one number within 33 questions" {
-  states = reachable_states()
+test "every possible game is down to exactly one number within her promise" {
+  states = reachable_states(each(all_rules))
   expect states.all(state => state.census.sum() >= 1)
   expect states.all(state => state.questions_left > 0 or state.census.sum() == 1)
   expect states.any(state => state.questions_left == 0)
@@ -55,11 +68,12 @@ test "every possible game is down to exactly one number within 33 questions" {
 test "32 questions couldn't be enough" { expect highest * ways(32, 3) > 1 << 32 }
 
 test "in every possible game, no question could split the weight more evenly" {
-  for state in reachable_states() {
+  rules = each(all_rules)
+  for state in reachable_states(rules) {
     census = state.census
     if census.sum() == 1 { continue }
-    weights = weights_of(state.questions_left - 1)
-    chosen = unevenness(census, even_share(census, state.questions_left, 3), weights)
+    weights = weights_of(state.questions_left - 1, rules.lies)
+    chosen = unevenness(census, even_share(census, state.questions_left, rules.lies), weights)
 
     // The two weights have a fixed sum, so if they differ by 1, they can't be made equal.
     if chosen > 1 { expect chosen == least_unevenness(census, weights) }

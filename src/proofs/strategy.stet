@@ -9,7 +9,7 @@ import ../rules { Lies, Rules, all_rules, max_questions }
 import ../transcript { Answer, lies_about, survivors }
 import ../weights {
   Census, census_after, choose, count_inside, count_kind, imbalance, share_in, splits_best,
-  swing_of, ways,
+  swings_for, ways,
 }
 import ../game { holds_even_share }
 
@@ -75,7 +75,7 @@ fn list_rows() -> List<Row> {
 spec fn is_safe(row: Row) -> Bool {
   Row { state, next } = row
   if not goes_on(state) { return standing(state.census) == 1 }
-  share = weights.greedy_share(state.census, state.questions_left, state.allowed)
+  share = weights.chosen_share(state.census, state.questions_left, state.allowed)
   is_listed_at(successor(state, share), next[0])
     and is_listed_at(successor(state, rest_of(state.census, share)), next[1])
 }
@@ -218,11 +218,8 @@ pub proof fn stays_on_course(rules: Rules, transcript: [Answer], answer: Answer)
 spec fn swing(state: State, a: Int, b: Int, c: Int, d: Int) -> Int {
   require goes_on(state)
 
-  State { questions_left, allowed, .. } = state
-  a * swing_of(questions_left, allowed)
-    + b * swing_of(questions_left, allowed - 1)
-    + c * swing_of(questions_left, allowed - 2)
-    + d * swing_of(questions_left, allowed - 3)
+  swings = swings_for(state.questions_left, state.allowed)
+  a * swings[0] + b * swings[1] + c * swings[2] + d * swings[3]
 }
 
 spec fn gap(state: State, a: Int, b: Int, c: Int, d: Int) -> Int {
@@ -239,7 +236,7 @@ spec fn gap(state: State, a: Int, b: Int, c: Int, d: Int) -> Int {
 spec fn is_most_even(state: State) -> Bool {
   if not goes_on(state) { return true }
   census = state.census
-  share = weights.greedy_share(census, state.questions_left, state.allowed)
+  share = weights.chosen_share(census, state.questions_left, state.allowed)
   chosen = gap(state, share[0], share[1], share[2], share[3])
   chosen <= 1 or every a in 0..=census[0] {
     every b in 0..=census[1] {
@@ -300,7 +297,7 @@ proof fn other_is_no_more_even(
   imbalance_is_the_gap(rules, transcript, question)
   imbalance_is_the_gap(rules, transcript, other)
   state = state_after(rules, transcript)
-  share = weights.greedy_share(state.census, state.questions_left, state.allowed)
+  share = weights.chosen_share(state.census, state.questions_left, state.allowed)
   prove imbalance(rules, transcript, question) == gap(state, share[0], share[1], share[2], share[3])
   unfold is_on_course(rules, transcript)
   if rows.find_where(row => row.state == state) is some(at) { row_is_most_even(at) }
