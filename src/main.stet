@@ -82,7 +82,7 @@ fn ask_person(remark: Str, question: Question, candidates: Candidates) -> Bool {
   read_answer()
 }
 
-// It's easy to misread a range, and so to tell a fourth lie without knowing it.
+// It's easy to misread a range, and so to tell a lie too many without knowing it.
 fn hear_appeal(verdict: Verdict) {
   claim if has_io_failed() { fails io.Error }
 
@@ -90,12 +90,12 @@ fn hear_appeal(verdict: Verdict) {
   while read_line() is some(line) and not line.trim().is_empty() {
     // A spare y or n ends it too, so that `yes | sphinx` isn't asked for a number forever.
     if voice.parse_reply(line) is not none { return }
-    if voice.parse_number(line) is some(number) {
+    if voice.parse_number(line, verdict.rules.top) is some(number) {
       io.write_stdout(voice.answer_appeal(verdict, number))
       return
     }
 
-    io.write_stdout(voice.not_a_number)
+    io.write_stdout(voice.not_a_number(verdict.rules.top))
   }
 }
 
@@ -104,7 +104,7 @@ spec fn has_shown_verdict() -> Bool {
   last game.play returned verdict and io.write_stdout(voice.pronounce(verdict)) returned _
 }
 
-fn play_with_person() {
+fn play_with_person(rules: Rules) {
   // Whatever is typed, she never runs out of questions or of numbers.
   claim never panics except ["deep recursion"]
 
@@ -137,9 +137,9 @@ fn play_with_person() {
   // Nothing else can read a reply, and so lose it.
   claim never uses Stdin except [ask_person, hear_appeal]
 
-  io.write_stdout(voice.greeting())
-  var banter = voice.Banter.new()
-  verdict = game.play(Rules {}, (question, candidates) => {
+  io.write_stdout(voice.greeting(rules))
+  var banter = voice.Banter.new(rules)
+  verdict = game.play(rules, (question, candidates) => {
     ask_person(banter.remark(candidates), question, candidates)
   }) catch Unfinished.walked_away {
     io.write_stdout(voice.farewell)
@@ -177,7 +177,7 @@ fn run() -> u8 {
   }
 
   if options.command is some(:self_play(settings)) { return play_with_liars(settings) }
-  play_with_person()
+  play_with_person(Rules {})
   0
 }
 

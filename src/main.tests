@@ -133,7 +133,8 @@ test "a player who lied four times is shown all four" with scenarios {
 
     sphinx.type_text("0\n271,828\n")
     expect sphinx.wait_for_exit(1s) == 0
-    (_, some(appeal)) = sphinx.stdout().cut_text(voice.not_a_number) else panic("0 was accepted")
+    (_, some(appeal)) =
+      sphinx.stdout().cut_text(voice.not_a_number(1_000_000)) else panic("0 was accepted")
     expect appeal.contains("Then you lied 4 times") and called_false(appeal) == told
     expect appeal.ends_with("three:\n{false_notes(notes, 271_828)}\nShe eats you.\n")
   })

@@ -1,8 +1,8 @@
 // All that the sphinx says to a player, and the replies that it understands.
 import ./candidates { Candidates }
 import ./game { Verdict }
-import ./question { Number, Question, Range, highest }
-import ./rules { max_lies, max_questions }
+import ./question { Number, Question, Range }
+import ./rules { Lies, Rules }
 import ./transcript { Answer, false_answers }
 
 pub type Reply = yes | no | quit
@@ -19,24 +19,32 @@ pub fn parse_reply(line: [u8]) -> Reply? {
 
 // Commas are allowed where the sphinx would write them. Anywhere else, they mean that a digit was
 // lost, or that it isn't one whole number.
-pub fn parse_number(line: [u8]) -> Number? {
+pub fn parse_number(line: [u8], top: Number) -> Number? {
+  claim if result is some(number) { number <= top }
+
   typed = try line.trim().utf8()
   number = try Number.of(try typed.replace(",", "").to_int())
   if typed.has(',') and typed != number.with_commas() { return none }
-  number
+  if number <= top { number } else { none }
 }
 
-pub fn greeting() -> Text {
+pub fn greeting(rules: Rules) -> Text {
   """
     The sphinx opens one eye.
 
-    Think of a whole number from 1 to {highest.with_commas()}, traveler, and keep it to yourself.
-    I will ask {max_questions} questions at most. You may lie to me three times.
-    It will not help you.
+    Think of a whole number from 1 to {rules.top.with_commas()}, traveler, and keep it to yourself.
+    I will ask {rules.promise()} questions at most. {permission(rules.lies)}
 
     Answer y or n, or q to walk away. A range includes both of its ends.
 
     """
+}
+
+table permission(allowed: Lies) -> Str {
+  0 => "You may not lie to me."
+  1 => "You may lie to me once.\nIt will not help you."
+  2 => "You may lie to me twice.\nIt will not help you."
+  3 => "You may lie to me three times.\nIt will not help you."
 }
 
 pub const prompt = "> "
@@ -44,32 +52,39 @@ pub const not_understood = "I am the one who speaks in riddles. Say y or n, or q
 pub const farewell = "\nGo, then. I have three thousand years to spare.\n"
 
 // What the sphinx knew at its last turn, so that it only remarks on what's new.
-pub type Banter { certain_lies: Int = 0, standing: Int = highest }
+pub type Banter { certain_lies: Int = 0, standing: Int }
 
-pub fn Banter.new() -> Banter { Banter {} }
+pub fn Banter.new(rules: Rules) -> Banter { Banter { standing: rules.top } }
 
 // Returns a remark to make before the next question, or an empty text.
 pub fn Banter.remark(edit self, candidates: Candidates) -> Text {
+  rules = candidates.rules
   now = Banter { certain_lies: candidates.certain_lies(), standing: candidates.survivor_count() }
   before = replace(edit self, now)
-  if now.certain_lies > before.certain_lies { return "\n{accusation(now.certain_lies)}\n" }
+  if now.certain_lies > before.certain_lies {
+    return "\n{accusation(now.certain_lies, rules.lies)}\n"
+  }
 
   passed =
     Milestone.all.last_where(milestone => now.standing <= milestone.standing < before.standing)
 
-  // She doesn't invite a lie when she has said that none is left.
-  if passed is some(:cornered) and now.certain_lies == max_lies { return "" }
-  if passed is some(milestone) { "\n{milestone.remark}\n" } else { "" }
+  // She doesn't invite a lie when she knows that none is left.
+  if passed is some(:cornered) and now.certain_lies == rules.lies { return "" }
+  if passed is some(milestone) { return "\n{milestone.remark}\n" }
+  if now.standing < rules.top and before.standing == rules.top { "\n{first_blood}\n" } else { "" }
 }
 
-table accusation(certain_lies: Int) -> Str {
-  1    => "Her tail twitches. No number fits all that you have said. You have lied to me."
-  2    => "Her claws come out a little. That is two lies, at the least."
-  else => "She smiles. Three lies are spent, traveler. Only the truth is left to you."
+table accusation(certain_lies: Int, allowed: Lies) -> Str {
+  1 | 1 => "She smiles. Your one lie is spent, traveler. Only the truth is left to you."
+  1 | _ => "Her tail twitches. No number fits all that you have said. You have lied to me."
+  2 | 2 => "She smiles. Two lies are spent, traveler. Only the truth is left to you."
+  2 | _ => "Her claws come out a little. That is two lies, at the least."
+  _ | _ => "She smiles. Three lies are spent, traveler. Only the truth is left to you."
 }
+
+const first_blood = "Somewhere in the desert, the first numbers sink into the sand."
 
 table Milestone | standing: Int | remark: Str {
-  first_blood   | 999_999       | "Somewhere in the desert, the first numbers sink into the sand."
   thinning      | 100_000       | "Nine in ten are dust. I have not yet had to move a paw."
   crowd         | 10_000        | "A man from Thebes got this far. He was sure of himself too."
   village       | 1000          | "The wind is dropping. I can hear your number breathing."
@@ -101,14 +116,15 @@ fn range_text(range: Range) -> Text {
 
 pub fn pronounce(verdict: Verdict) -> Text {
   "\nThe sphinx opens her other eye.\n\nYour number is {verdict.number.with_commas()}.\n"
-    + "{judgment(verdict.lies.size)}\n{list_lies(verdict.transcript, verdict.lies)}"
+    + "{judgment(verdict.lies.size, verdict.rules.lies)}\n{list_lies(verdict.transcript, verdict.lies)}"
 }
 
-table judgment(lies: Int) -> Str {
-  0    => "You never lied. How rare, and how dull."
-  1    => "You lied once, and hoped that I would not notice:"
-  2    => "You lied twice, and kept one lie for the road:"
-  else => "You lied three times, for all the good that it did you:"
+table judgment(lies: Int, allowed: Lies) -> Str {
+  0 | _ => "You never lied. How rare, and how dull."
+  1 | _ => "You lied once, and hoped that I would not notice:"
+  2 | 2 => "You lied twice, for all the good that it did you:"
+  2 | _ => "You lied twice, and kept one lie for the road:"
+  _ | _ => "You lied three times, for all the good that it did you:"
 }
 
 fn list_lies(transcript: [Answer], lies: [Int]) -> Text {
@@ -126,14 +142,17 @@ fn list_lies(transcript: [Answer], lies: [Int]) -> Text {
 pub const invite_appeal =
   "\nIf you say that I am wrong, tell me your number. If not, press Enter.\n"
 
-pub const not_a_number =
-  "Give me a whole number from 1 to {highest.with_commas()}, or press Enter.\n"
+pub fn not_a_number(top: Number) -> Text {
+  "Give me a whole number from 1 to {top.with_commas()}, or press Enter.\n"
+}
 
-// Any number but the one that she named takes at least four lies, and she can show which.
+// Any number but the one that she named takes more lies than she allows, and she can show which.
 pub fn answer_appeal(verdict: Verdict, number: Number) -> Text {
   if number == verdict.number { return "\nThat is what I said.\n" }
 
   lies = false_answers(verdict.transcript, number)
-  "\nThen you lied {lies.size} times, and the sphinx allows three:\n"
+  times: Text = if lies.size == 1 { "once" } else { "{lies.size} times" }
+  allowed = ["none", "one", "two", "three"][verdict.rules.lies]
+  "\nThen you lied {times}, and the sphinx allows {allowed}:\n"
     + "{list_lies(verdict.transcript, lies)}\nShe eats you.\n"
 }

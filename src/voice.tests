@@ -1,4 +1,5 @@
-import ./rules { Rules }
+import ./question { highest }
+import ./rules { all_rules }
 import ./transcript { Answer }
 
 fn question_of(ends: [(Int, Int)]) -> Question {
@@ -14,8 +15,11 @@ test "a reply may have capitals and spaces, but nothing else" {
 }
 
 test "an appeal needs a number that could have been thought of" {
-  expect parse_number(each("1000000", " 1,000,000 ")) == highest
-  expect parse_number(each("0", "-1", "1000001", "1.5", ",", "99999999999999999999")) is none
+  expect parse_number(each("1000000", " 1,000,000 "), highest) == highest
+  expect parse_number(each("0", "-1", "1000001", "1.5", ",", "99999999999999999999"), highest)
+    is none
+  expect parse_number(each("1000", "1,000"), 1000) == 1000
+  expect parse_number(each("0", "1001", "1,001"), 1000) is none
 }
 
 // A comma with this many digits after it.
@@ -34,8 +38,8 @@ test "a number is understood just when it has all of its commas in place, or non
 
   groups = typed.split(',').map(group => group.size)
   is_clear = groups.size == 1 or (1 <= groups[0] <= 3 and groups[1..].all(size => size == 3))
-  expect parse_number(typed) == if is_clear { some(number) } else { none }
-  expect parse_number(number.with_commas()) == number
+  expect parse_number(typed, highest) == if is_clear { some(number) } else { none }
+  expect parse_number(number.with_commas(), highest) == number
 }
 
 test "one range takes one line, and several are lined up" {
@@ -66,35 +70,82 @@ test "the verdict repeats each false answer" {
 }
 
 test "she remarks once on each lie that she's sure of, and on each milestone" {
-  var candidates = Candidates.new(Rules {}), banter = Banter.new()
+  var candidates = Candidates.new(Rules {}), banter = Banter.new(Rules {})
   remarks = [true, false, true, true, true, true].map(is_yes => {
     candidates.record(Answer { question: question_of([(1, 500)]), is_yes })
     banter.remark(candidates)
   })
 
-  expect remarks == ["", "\n{accusation(1)}\n", "", "", "\n{Milestone.village.remark}\n", ""]
+  expect remarks == ["", "\n{accusation(1, 3)}\n", "", "", "\n{Milestone.village.remark}\n", ""]
 }
 
-test "whatever is answered, her last word on lies is that all three are spent" (
-  replies: [Bool; 33],
-) {
-  var banter = Banter.new(), remarks = ""
-  _ = game.play(Rules {}, (_, candidates) => {
+test "whatever is answered, her last word on lies is that they're all spent" (replies: [Bool; 33]) {
+  rules = each(all_rules)
+  var banter = Banter.new(rules), remarks = ""
+  _ = game.play(rules, (_, candidates) => {
     remarks.add(banter.remark(candidates))
     replies[candidates.transcript.size]
   })
 
-  if remarks.cut_text("Three lies are spent").1 is some(later) {
+  // With no lies to spend, she has no word on them at all.
+  spent = if rules.lies == 0 { some(remarks[..]) } else { remarks.cut_text(" spent").1 }
+  if spent is some(later) {
     expect not later.lower_ascii().contains(each("lie", "lying"))
   }
 }
 
 test "she still invites a lie from a player who may have one left" {
-  var banter = Banter.new(), remarks = ""
+  var banter = Banter.new(Rules {}), remarks = ""
   _ = game.play(Rules {}, (question, candidates) => {
     remarks.add(banter.remark(candidates))
     question.has(1000)
   })
 
   expect remarks.count("If you have a lie left") == 1
+}
+
+test "the greeting gives the game's top, promise and lies" {
+  (rules, expected) = each(
+    (Rules { top: 10, lies: 0 }, "4 questions at most. You may not lie to me.\n\n"),
+    (Rules { top: 100, lies: 1 }, "11 questions at most. You may lie to me once.\nIt will not"),
+    (Rules { top: 1000, lies: 2 }, "18 questions at most. You may lie to me twice.\nIt will not"),
+    (Rules { top: 10_000 }, "25 questions at most. You may lie to me three times.\nIt will not"),
+  )
+
+  expect greeting(rules).contains("from 1 to {rules.top.with_commas()}, traveler")
+  expect greeting(rules).contains("I will ask {expected}")
+}
+
+test "the first numbers sink below the top, which isn't a milestone itself" {
+  rules = Rules { top: each(10, 100, 1000, 10_000, 100_000), lies: 1 }
+  var candidates = Candidates.new(rules), banter = Banter.new(rules)
+  expect banter.remark(candidates) == ""
+
+  remarks = [1, 1, 2, 2].map(number => {
+    candidates.record(Answer { question: question_of([(number, number)]), is_yes: false })
+    banter.remark(candidates)
+  })
+
+  expect remarks == ["", "\n{first_blood}\n", "", ""]
+}
+
+test "only a player who had a third lie kept one for the road" {
+  transcript = List.filled(2, Answer { question: question_of([(1, 5)]), is_yes: true })
+  (lies, expected) =
+    each((2, "for all the good that it did you"), (3, "and kept one lie for the road"))
+  verdict = Verdict { rules: Rules { lies }, number: 7, lies: [0, 1], transcript }
+  expect pronounce(verdict).contains("You lied twice, {expected}:\n")
+}
+
+test "an appeal says how many lies were told, and how many the game allows" {
+  (lies, expected) = each(
+    (0, "once, and the sphinx allows none"),
+    (1, "2 times, and the sphinx allows one"),
+    (2, "3 times, and the sphinx allows two"),
+    (3, "4 times, and the sphinx allows three"),
+  )
+
+  transcript = List.filled(lies + 1, Answer { question: question_of([(7, 7)]), is_yes: true })
+  verdict = Verdict { rules: Rules { lies }, number: 7, lies: [], transcript }
+  expect answer_appeal(verdict, 8).starts_with("\nThen you lied {expected}:\n")
 }
