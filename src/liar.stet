@@ -1,8 +1,8 @@
 // Simulated players. Each keeps its own record of its lies, to check the sphinx's verdict against.
 import random
 import ./candidates { Run }
-import ./question { Number, Question, highest }
-import ./rules { max_lies, max_questions }
+import ./question { Number, Question }
+import ./rules { Rules }
 
 pub table Tactic | habit: Str {
   honest         | "never lies"
@@ -17,16 +17,17 @@ pub table Tactic | habit: Str {
 const nearly_caught = 10
 
 pub type Liar {
+  rules: Rules,
   tactic: Tactic,
   pub readonly secret: Number,
   pub readonly lies: List<Int> = [],  // These are positions in the transcript.
   turn: Int = 0,
   rng: random.Rng,
 }
-  claim @lies.size <= 3
+  claim @lies.size <= @rules.lies
 
-pub fn Liar.new(tactic: Tactic, secret: Number, rng: random.Rng) -> Liar {
-  Liar { tactic, secret, rng }
+pub fn Liar.new(rules: Rules, tactic: Tactic, secret: Number, rng: random.Rng) -> Liar {
+  Liar { rules, tactic, secret, rng }
 }
 
 // Returns true for a yes.
@@ -34,7 +35,7 @@ pub fn Liar.answer(edit self, question: Question, runs: [Run]) -> Bool {
   // It records a lie just when it tells one.
   claim @lies == if result == question.has(@secret) { old @lies } else { old @lies + [old @turn] }
 
-  is_lie = @lies.size < max_lies and @wants_to_lie(question, runs)
+  is_lie = @lies.size < @rules.lies and @wants_to_lie(question, runs)
   if is_lie { @lies.push(@turn) }
   @turn += 1
   question.has(@secret) != is_lie
@@ -45,18 +46,18 @@ fn Liar.wants_to_lie(edit self, question: Question, runs: [Run]) -> Bool {
   match @tactic {
     :honest => false
     :eager => true
-    :random => @rng.below(max_questions - @turn) < max_lies - @lies.size
+    :random => @rng.below(@rules.promise() - @turn) < @rules.lies - @lies.size
     :patient => runs.sum(run => run.range.size()) <= nearly_caught
-    :cunning => dropped_by(not truth, question, runs) < dropped_by(truth, question, runs)
-    :decoy => question.has(@secret % highest + 1) != truth
+    :cunning => @dropped_by(not truth, question, runs) < @dropped_by(truth, question, runs)
+    :decoy => question.has(@secret % @rules.top + 1) != truth
   }
 }
 
 // Counts the numbers that an answer would eliminate.
-fn dropped_by(is_yes: Bool, question: Question, runs: [Run]) -> Int {
+fn Liar.dropped_by(self, is_yes: Bool, question: Question, runs: [Run]) -> Int {
   var inside = 0, total = 0
   for run in runs {
-    if run.lies < max_lies { continue }
+    if run.lies < @rules.lies { continue }
     total += run.range.size()
     for range in question.ranges {
       inside += max(min(range.last, run.range.last) - max(range.first, run.range.first) + 1, 0)

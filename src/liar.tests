@@ -1,11 +1,18 @@
 import ./question { Range }
+import ./rules { all_rules, tops }
 
 fn run_of(first: Int, last: Int, lies: Int) -> Run { Run { range: Range { first, last }, lies } }
 
-// Asks "from 1 to 5?" 33 times, and returns the turns on which the liar lied.
-fn lies_of(tactic: Tactic, secret: Int, runs: [Run], seed: Int = 0) -> List<Int> {
-  var liar = Liar.new(tactic, secret, random.new(seed))
-  for _ in 0..33 {
+// Asks "from 1 to 5?" as often as she may, and returns the turns on which the liar lied.
+fn lies_of(
+  tactic: Tactic,
+  secret: Int,
+  runs: [Run],
+  seed: Int = 0,
+  rules: Rules = Rules {},
+) -> List<Int> {
+  var liar = Liar.new(rules, tactic, secret, random.new(seed))
+  for _ in 0..rules.promise() {
     _ = liar.answer(Question { ranges: [Range { first: 1, last: 5 }] }, runs)
   }
 
@@ -17,8 +24,20 @@ test "the honest never lie, and the eager lie at once" {
   expect lies_of(:eager, 5, [run_of(1, 99, 0)]) == [0, 1, 2]
 }
 
-test "a random liar spreads three lies over the longest game" (seed: u32) {
-  expect lies_of(:random, 5, [run_of(1, 99, 0)], seed).size == 3
+test "an eager liar stops at the lies that the game allows" {
+  rules = each(all_rules)
+  expect lies_of(:eager, 5, [run_of(1, 10, 0)], rules: rules) == [0, 1, 2][..rules.lies]
+}
+
+test "a random liar spreads all of its lies over the longest game" (seed: u32) {
+  rules = each(all_rules)
+  expect lies_of(:random, 5, [run_of(1, 10, 0)], seed, rules).size == rules.lies
+}
+
+test "a random liar may lie at any question of the promise" {
+  rules = Rules { top: each(tops), lies: 1 }
+  turns = List.filled_by(500, seed => lies_of(:random, 5, [run_of(1, 10, 0)], seed, rules)[0])
+  expect Set.of(turns).size == rules.promise()
 }
 
 test "a patient liar waits for the end" {
@@ -31,7 +50,18 @@ test "a cunning liar lies only if the truth would drop more numbers" {
   expect lies_of(:cunning, 1, [run_of(1, 1, 0), run_of(2, 10, 3)]) == [0, 1, 2]
 }
 
+test "a cunning liar knows which numbers are on their last lie in this game" {
+  rules = Rules { top: 10, lies: 1 }
+  expect lies_of(:cunning, 1, [run_of(1, 1, 0), run_of(2, 9, 1)], rules: rules).is_empty()
+  expect lies_of(:cunning, 1, [run_of(1, 1, 0), run_of(2, 10, 1)], rules: rules) == [0]
+}
+
 test "a decoy lies only where its neighbor would answer differently" {
   expect lies_of(:decoy, 4, [run_of(1, 99, 0)]).is_empty()
   expect lies_of(:decoy, 5, [run_of(1, 99, 0)]) == [0, 1, 2]
+}
+
+test "a decoy whose number is the top poses as 1" {
+  rules = Rules { top: each(tops), lies: 2 }
+  expect lies_of(:decoy, rules.top, [run_of(1, rules.top, 0)], rules: rules) == [0, 1]
 }

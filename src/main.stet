@@ -151,13 +151,13 @@ fn play_with_person(rules: Rules) {
 }
 
 // Returns the exit code.
-fn play_with_liars(options: SelfPlay) -> u8 {
+fn play_with_liars(rules: Rules, options: SelfPlay) -> u8 {
   seed = options.seed else u64(Random.below(1_000_000_000))
   tactics: List<Tactic> = if options.liar is some(tactic) { [tactic] } else { Tactic.all }
   start = Clock.monotonic()
-  outcomes = self_play.run(tactics, options.games, seed)
+  outcomes = self_play.run(rules, tactics, options.games, seed)
   seconds = (Clock.monotonic() - start).float_seconds()
-  io.write_stdout(self_play.report(outcomes))
+  io.write_stdout(self_play.report(rules, outcomes))
   io.write_stdout("That took {seconds.to_fixed(2)} seconds, with --seed {seed}.\n")
   if self_play.total(outcomes).won == options.games { return 0 }
   io.report(1, "sphinx: a verdict was wrong")
@@ -176,7 +176,7 @@ fn run() -> u8 {
     return 0
   }
 
-  if options.command is some(:self_play(settings)) { return play_with_liars(settings) }
+  if options.command is some(:self_play(settings)) { return play_with_liars(Rules {}, settings) }
   play_with_person(Rules {})
   0
 }
@@ -190,7 +190,7 @@ fn main() -> u8 {
 
   // No liar can beat her, so no test can reach a wrong verdict.
   claim if io.write_stdout never failed {
-    every self_play.run(_, games, _) returned outcomes {
+    every self_play.run(_, _, games, _) returned outcomes {
       result == if self_play.total(outcomes).won == games { 0 } else { 1 }
     }
   }

@@ -271,7 +271,9 @@ test "self-play takes a count, a liar and a seed" with scenarios {
   with_tool(() => {
     played = run_command("self-play --games 20 --liar cunning --seed 5")
     expect played.exit_code == 0
-    expect played.stdout.starts_with(self_play.report(self_play.run([:cunning], 20, 5)))
+    expect played.stdout.starts_with(
+      self_play.report(Rules {}, self_play.run(Rules {}, [:cunning], 20, 5))
+    )
     expect played.stdout.ends_with("with --seed 5.\n")
 
     expect run_command("self-play --games 1").stdout.contains("in 1 of 1 game.")
@@ -286,6 +288,8 @@ test "self-play draws a new seed each time, and sets every liar to play" with sc
     second = run_command("self-play --games 6").stdout
     expect first.cut_text("--seed ").1 != second.cut_text("--seed ").1
     seed = first.cut_text("--seed ").1?.trim_suffix(".\n").to_u64() else panic("no seed")
-    expect first.starts_with(self_play.report(self_play.run(Tactic.all, 6, seed)))
+    expect first.starts_with(
+      self_play.report(Rules {}, self_play.run(Rules {}, Tactic.all, 6, seed))
+    )
   })
 }

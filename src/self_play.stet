@@ -3,7 +3,6 @@ import parallel
 import random
 import ./game { Verdict }
 import ./liar { Liar, Tactic }
-import ./question { highest }
 import ./rules { Rules }
 
 // The games are dealt into this many batches, so memory doesn't grow with their number.
@@ -36,31 +35,31 @@ fn score(verdict: Verdict, liar: Liar) -> Tally {
 }
 
 // Each game has its own random numbers, so the results don't depend on which core plays it.
-fn draw_liar(tactic: Tactic, seed: u64, game_index: Int) -> Liar {
+fn draw_liar(rules: Rules, tactic: Tactic, seed: u64, game_index: Int) -> Liar {
   var rng = random.stream(seed, game_index)
-  secret = rng.between(1, highest)
-  Liar.new(tactic, secret, rng)
+  secret = rng.between(1, rules.top)
+  Liar.new(rules, tactic, secret, rng)
 }
 
-fn play_one(tactic: Tactic, seed: u64, game_index: Int) -> Tally {
+fn play_one(rules: Rules, tactic: Tactic, seed: u64, game_index: Int) -> Tally {
   claim terminates
 
-  var liar = draw_liar(tactic, seed, game_index)
-  verdict = game.play(Rules {}, (question, candidates) => liar.answer(question, candidates.runs))
+  var liar = draw_liar(rules, tactic, seed, game_index)
+  verdict = game.play(rules, (question, candidates) => liar.answer(question, candidates.runs))
   score(verdict, liar)
 }
 
 pub data Outcome { tactic: Tactic, tally: Tally }
 
 // The tactics take turns until there have been that many games in all.
-pub fn run(tactics: [Tactic], games: Int, seed: u64) -> List<Outcome> {
+pub fn run(rules: Rules, tactics: [Tactic], games: Int, seed: u64) -> List<Outcome> {
   require tactics.size > 0
 
   batches = parallel.map(List.filled_by(batch_count, batch => batch), batch => {
     var tallies = List.filled(tactics.size, Tally {})
     for index in batch..games by batch_count {
       turn = index % tactics.size
-      tallies[turn].add(play_one(tactics[turn], seed, index))
+      tallies[turn].add(play_one(rules, tactics[turn], seed, index))
     }
 
     tallies
@@ -79,8 +78,8 @@ pub fn total(outcomes: [Outcome]) -> Tally {
   tally
 }
 
-pub fn report(outcomes: [Outcome]) -> Text {
-  var text = row("liar", "habit", ["games", "won", "lies", "questions", "most"])
+pub fn report(rules: Rules, outcomes: [Outcome]) -> Text {
+  var text = heading(rules) + row("liar", "habit", ["games", "won", "lies", "questions", "most"])
   for outcome in outcomes {
     tally = outcome.tally
     if tally.games == 0 { continue }
@@ -97,6 +96,13 @@ pub fn report(outcomes: [Outcome]) -> Text {
   sum = total(outcomes)
   "{text}\nThe sphinx named the number and every lie in {sum.won.with_commas()} of "
     + "{sum.games.with_noun("game", "games")}.\n"
+}
+
+// The default game goes without saying.
+fn heading(rules: Rules) -> Text {
+  if rules == Rules {} { return "" }
+  "The game: a number from 1 to {rules.top.with_commas()}, "
+    + "with {rules.lies.with_noun("lie", "lies")} allowed.\n\n"
 }
 
 fn row(name: Str, habit: Str, figures: [Text; 5]) -> Text {

@@ -1,29 +1,48 @@
 import ./question { Question, Range }
+import ./rules { all_rules, tops }
 
 test "the sphinx beats every tactic" {
-  outcomes = run(Tactic.all, 603, 1)
+  outcomes = run(Rules {}, Tactic.all, 603, 1)
   expect outcomes.map(outcome => outcome.tally.games) == [101, 101, 101, 100, 100, 100]
   expect total(outcomes).won == 603 and total(outcomes).longest_game == 33
   expect outcomes.all(outcome => (outcome.tally.lies == 0) == (outcome.tactic == :honest))
 }
 
+test "she beats every tactic in each game, within its promise and its lies" {
+  rules = each(all_rules)
+  outcomes = run(rules, Tactic.all, 600, 1)
+  expect total(outcomes).won == 600 and total(outcomes).longest_game <= rules.promise()
+  expect outcomes.all(outcome => outcome.tally.lies <= 100 * rules.lies)
+  expect outcomes[Int(Tactic.eager)].tally.lies == 100 * rules.lies
+}
+
+test "a seed gives the default game the results that it always has" {
+  tallies = run(Rules {}, Tactic.all, 600, 1).map(outcome => outcome.tally)
+  expect tallies.map(tally => tally.lies) == [0, 300, 275, 300, 300, 300]
+  expect tallies.map(tally => tally.questions) == [2800, 3259, 3212, 3200, 3247, 3212]
+}
+
 test "the batches add up to the same games played one by one" {
   var expected = Tally {}
-  for index in 0..150 { expected.add(play_one(:random, 7, index)) }
-  expect total(run([:random], 150, 7)) == expected
-  expect total(run([:random], 150, 8)) != expected
+  for index in 0..150 { expected.add(play_one(Rules {}, :random, 7, index)) }
+  expect total(run(Rules {}, [:random], 150, 7)) == expected
+  expect total(run(Rules {}, [:random], 150, 8)) != expected
 }
 
 // With this many games, fair draws would miss a number for fewer than one seed in 400.
-test "every number from 1 to a million is some liar's secret" {
+test "every number from 1 to the top is some liar's secret" {
   set_time_limit(120s)
-  var is_drawn = List.filled(1_000_000, false)
-  for index in 0..20_000_000 { is_drawn[draw_liar(:honest, 1, index).secret - 1] = true }
-  expect is_drawn.count(drawn => drawn) == 1_000_000
+  rules = Rules { top: each(tops) }
+  var is_drawn = List.filled(rules.top, false)
+  for index in 0..20 * rules.top {
+    is_drawn[draw_liar(rules, :honest, 1, index).secret - 1] = true
+  }
+
+  expect is_drawn.count(drawn => drawn) == rules.top
 }
 
 test "a game isn't won unless the number and the lies are both right" {
-  var liar = Liar.new(:eager, 5, random.new(0))
+  var liar = Liar.new(Rules {}, :eager, 5, random.new(0))
   _ = liar.answer(Question { ranges: [Range { first: 1, last: 9 }] }, [])
   expect score(Verdict { rules: Rules {}, number: 5, lies: [0], transcript: [] }, liar).won == 1
   expect score(Verdict { rules: Rules {}, number: 6, lies: [0], transcript: [] }, liar).won == 0
@@ -33,12 +52,25 @@ test "a game isn't won unless the number and the lies are both right" {
 
 test "the report has a row for each liar that played" {
   tally = Tally { games: 2000, won: 1999, lies: 5000, questions: 65_000, longest_game: 33 }
-  expect report([Outcome { tactic: :eager, tally }, Outcome { tactic: :decoy, tally: Tally {} }])
-    == """
-      liar     habit                         games       won  lies  questions  most
-      eager    lies at once                  2,000     1,999  2.50      32.50    33
+  expect report(Rules {}, [
+    Outcome { tactic: :eager, tally },
+    Outcome { tactic: :decoy, tally: Tally {} },
+  ]) == """
+    liar     habit                         games       won  lies  questions  most
+    eager    lies at once                  2,000     1,999  2.50      32.50    33
 
-      The sphinx named the number and every lie in 1,999 of 2,000 games.
+    The sphinx named the number and every lie in 1,999 of 2,000 games.
 
-      """
+    """
+}
+
+test "the report says which game was played, unless it's the default" {
+  (rules, expected) = each(
+    (Rules { top: 100, lies: 1 }, "1 to 100, with 1 lie"),
+    (Rules { top: 1000 }, "1 to 1,000, with 3 lies"),
+    (Rules { lies: 0 }, "1 to 1,000,000, with 0 lies"),
+  )
+
+  expect report(rules, [])
+    == "The game: a number from {expected} allowed.\n\n{report(Rules {}, [])}"
 }
