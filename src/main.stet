@@ -1,4 +1,4 @@
-// sphinx [self-play [--games N] [--liar NAME] [--seed N]]
+// sphinx [--top N] [--lies K] [self-play [--games N] [--liar NAME] [--seed N]]
 //
 // Finds the player's number by yes-or-no questions, in spite of up to three lies.
 import cli
@@ -8,12 +8,18 @@ import ./candidates { Candidates }
 import ./game { Verdict }
 import ./liar { Tactic }
 import ./question { Question }
-import ./rules { Rules }
+import ./rules { Rules, parse_rules }
 import ./self_play
 import ./voice
 
 // Think of a number up to a million. The sphinx will find it, even if you lie three times.
-data Options { command: Command? }
+data Options {
+  // the highest number: 10, 100, 1,000, 10,000, 100,000 or 1,000,000 (the default)
+  top: List<cli.AnyText>,
+  // how many lies are allowed: 0, 1, 2 or 3 (the default)
+  lies: List<cli.AnyText>,
+  command: Command?,
+}
 
 type Command =
   | self_play(SelfPlay)  // watch the sphinx play against simulated liars
@@ -26,7 +32,7 @@ data SelfPlay {
 
 type Games = Int where it >= 1
 
-Options is cli.Cli { command as "COMMAND" }
+Options is cli.Cli { top as "--top N", lies as "--lies K", command as "COMMAND" }
 SelfPlay is cli.Cli { games as "--games N", liar as "--liar", seed as "--seed N" }
 
 type Unfinished = walked_away | input_ended
@@ -164,9 +170,15 @@ fn play_with_liars(rules: Rules, options: SelfPlay) -> u8 {
 }
 
 fn run() -> u8 {
-  // A command line with no command always starts a game.
+  // A command line with no command always starts a game, unless its --top or --lies is refused.
   claim after cli.read<Options>(_) returned options {
-    options.command is not none or play_with_person called
+    options.command is not none or parse_rules failed _ or play_with_person called
+  }
+
+  // Neither kind of play starts with any rules but those that were chosen.
+  claim before play_with_person(played) { last parse_rules returned chosen and chosen == played }
+  claim before self_play.run(played, _, _, _) {
+    last parse_rules returned chosen and chosen == played
   }
 
   // The help is written here, so that a failure to write it has the same exit code as any other.
@@ -176,8 +188,15 @@ fn run() -> u8 {
     return 0
   }
 
-  if options.command is some(:self_play(settings)) { return play_with_liars(Rules {}, settings) }
-  play_with_person(Rules {})
+  rules = parse_rules(
+    options.top.map(word => word.text()),
+    options.lies.map(word => word.text()),
+  ) catch e {
+    return cli.report(cli.invalid("sphinx", e.message))
+  }
+
+  if options.command is some(:self_play(settings)) { return play_with_liars(rules, settings) }
+  play_with_person(rules)
   0
 }
 

@@ -293,3 +293,47 @@ test "self-play draws a new seed each time, and sets every liar to play" with sc
     )
   })
 }
+
+test "self-play takes the top and the lies, before its name or after it" with scenarios {
+  with_tool(() => {
+    command = each(
+      "self-play --top 1,000 --lies 1",
+      "--top 1000 --lies 1 self-play",
+      "--lies=1 self-play --top=1000",
+    )
+
+    played = run_command("{command} --games 20 --seed 5")
+    rules = Rules { top: 1000, lies: 1 }
+    expect played.exit_code == 0
+    expect played.stdout.starts_with(
+      self_play.report(rules, self_play.run(rules, Tactic.all, 20, 5))
+    )
+  })
+}
+
+test "a bad top or number of lies is refused before a game starts" with scenarios {
+  with_tool(() => {
+    bad_top = "--top has to be 10, 100, 1,000, 10,000, 100,000 or 1,000,000"
+    bad_lies = "--lies has to be 0, 1, 2 or 3"
+    (command, message) = each(
+      ("--top 500", bad_top),
+      ("--top -x", bad_top),
+      ("--top 500 self-play --top 100", bad_top),
+      ("--lies -1", bad_lies),
+      ("self-play --top 100 --lies 4", bad_lies),
+      ("--top 10 self-play --top 100", "--top was given two different values"),
+      ("--lies 1 --lies 2", "--lies was given two different values"),
+    )
+
+    refused = run_command(command)
+    expect refused.exit_code == 2 and refused.stdout == ""
+    expect refused.stderr == "sphinx: {message} (see --help)\n"
+  })
+}
+
+test "the help lists the top and the lies" with scenarios {
+  with_tool(() => {
+    help = run_command(each("--help", "self-play --help"))
+    expect help.exit_code == 0 and help.stdout.contains(each("--top N", "--lies K"))
+  })
+}
