@@ -337,3 +337,23 @@ test "the help lists the top and the lies" with scenarios {
     expect help.exit_code == 0 and help.stdout.contains(each("--top N", "--lies K"))
   })
 }
+
+const screens = embed "screens/"
+
+// Each space in `typed` ends a line, so one at the end leaves an empty line for the appeal.
+test "the owner's sample games, word for word" with scenarios {
+  with_tool(() => {
+    (command, typed, file) = each(
+      ("--top 100 --lies 1", "n y y n n y y n n y ", "top_100_lies_1.txt"),
+      ("--lies 0 --top 10", "y y n 11 7", "top_10_lies_0.txt"),
+      ("--top 100 --lies 2", "n y y y y n n y y n y n n y 101 64", "top_100_lies_2.txt"),
+      ("--top 10 --lies 1", "y y n n n n 4", "top_10_lies_1.txt"),
+      ("--top 1,000", "n n n n n n n n y n n y y n n y n n y y ", "top_1000_lies_3.txt"),
+      ("--lies 0", "n n n n n n n n n n n n n n n n n n n n ", "top_1000000_lies_0.txt"),
+    )
+
+    (_, screen) = screens.first_where(((name, _)) => name == file) else panic("no such screen")
+    played = run_command(command, input: typed.replace(" ", "\n") + "\n")
+    expect played.exit_code == 0 and played.stdout == screen.utf8_lossy()
+  })
+}
