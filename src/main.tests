@@ -1,6 +1,7 @@
 // These tests run the real main, and know only what it prints.
 import server/scenarios { HostProcess, becomes_true, run_command, start_command }
 import ./question { Number }
+import ./rules { all_rules }
 
 fn with_tool(scene: fn()) { scenarios.run(main, autostart: false, scene) }
 
@@ -24,8 +25,8 @@ data Note { ranges: List<(Int, Int)>, said_yes: Bool }
 
 // Item i counts the numbers that contradict i notes. One number stands for all of those between the
 // same two edges.
-fn count_survivors(notes: [Note]) -> [Int; 4] {
-  var edges: List<Int> = [1, 1_000_001]
+fn count_survivors(rules: Rules, notes: [Note]) -> [Int; 4] {
+  var edges: List<Int> = [1, rules.top + 1]
   for note in notes {
     for (first, last) in note.ranges { edges.extend([first, last + 1]) }
   }
@@ -34,7 +35,7 @@ fn count_survivors(notes: [Note]) -> [Int; 4] {
   var counts = [0; 4]
   for at in 1..edges.size {
     lies = count_false(notes, edges[at - 1])
-    if lies <= 3 { counts[lies] += edges[at] - edges[at - 1] }
+    if lies <= rules.lies { counts[lies] += edges[at] - edges[at - 1] }
   }
 
   counts
@@ -45,7 +46,33 @@ fn count_false(notes: [Note], number: Int) -> Int {
 }
 
 // The nth of these says that the player has told at least n lies.
-const accusations: List<Text> = ["You have lied to me", "That is two lies", "Three lies are spent"]
+table accusations(allowed: Int) -> List<Text> {
+  0    => []
+  1    => ["Your one lie is spent"]
+  2    => ["You have lied to me", "Two lies are spent"]
+  else => ["You have lied to me", "That is two lies", "Three lies are spent"]
+}
+
+// Words from the remark that's due when an answer takes the counts from `before` to `now`.
+fn due_remark(rules: Rules, before: [Int; 4], now: [Int; 4]) -> Text? {
+  certain = now.find_where(count => count > 0) else panic("no number stands")
+  if before[..certain].sum() > 0 { return accusations(rules.lies)[certain - 1] }
+
+  if now.sum() <= 10 < before.sum() {
+    return if certain < rules.lies { "If you have a lie left" } else { none }
+  }
+
+  if now.sum() <= 100 < before.sum() { return "So few." }
+  if now.sum() <= 1000 < before.sum() { return "The wind is dropping." }
+  if now.sum() <= 10_000 < before.sum() { return "A man from Thebes" }
+  if now.sum() <= 100_000 < before.sum() { return "Nine in ten are dust." }
+  if now.sum() < before.sum() == rules.top { "the first numbers sink" } else { none }
+}
+
+// What she said between the last reply and the next question.
+fn last_remark(screen: Str) -> Text {
+  screen.split_text("> ").last()?.cut_text("Question ").0.trim() else ""
+}
 
 // Says what she should list as false of a number, going by the player's own notes.
 fn false_notes(notes: [Note], number: Int) -> Text {
@@ -67,16 +94,21 @@ fn false_notes(notes: [Note], number: Int) -> Text {
 // `told` has the numbers of the questions that were answered falsely.
 data Played { told: List<Int>, notes: List<Note> }
 
-// Plays until the verdict, and checks each heading and accusation on the way.
-fn play_to_verdict(sphinx: HostProcess, secret: Int, lie_at: [Int]) -> Played {
+// Plays until the verdict, and checks each heading, question and remark on the way.
+fn play_to_verdict(
+  sphinx: HostProcess,
+  secret: Int,
+  lie_at: [Int],
+  rules: Rules = Rules {},
+) -> Played {
   var told = List<Int>(), notes = List<Note>()
-  for turn in 1..=34 {
+  for turn in 1..=rules.promise() + 1 {
     expect becomes_true(1s, () => {
       sphinx.stdout().count("> ") == turn or sphinx.stdout().contains("Your number is")
     })
 
     screen = sphinx.stdout()
-    counts = count_survivors(notes)
+    counts = count_survivors(rules, notes)
     standing = counts.sum()
     expect screen.contains("Your number is") == (standing == 1)
     if standing == 1 { return Played { told, notes } }
@@ -85,13 +117,22 @@ fn play_to_verdict(sphinx: HostProcess, secret: Int, lie_at: [Int]) -> Played {
       == "Question {turn} ({standing.with_commas()} numbers still stand)"
 
     // She accuses the player once of each lie that no number could explain away, and never wrongly.
-    for at, accusation in accusations {
+    for at, accusation in accusations(rules.lies) {
       expect screen.count(accusation) == Int(counts[..at + 1].sum() == 0)
       if screen.contains(accusation) { expect told.size > at }
     }
 
+    if turn > 1 {
+      remark = last_remark(screen.trim_suffix("> "))
+      match due_remark(rules, count_survivors(rules, notes[..turn - 2]), counts) {
+        some(words) => expect remark.contains(words) and remark.lines().size == 1
+        none => expect remark == ""
+      }
+    }
+
     if lie_at.has(turn) { told.push(turn) }
     ranges = last_question(screen)
+    expect 1 <= ranges.size <= 3 and ranges.all(((first, last)) => 1 <= first <= last <= rules.top)
     said_yes = is_among(ranges, secret) != lie_at.has(turn)
     notes.push(Note { ranges, said_yes })
     sphinx.type_text(if said_yes { "y\n" } else { "n\n" })
@@ -122,6 +163,44 @@ test "a player who reads the screen is told their number and their lies" (
       ["You never lied", "You lied once", "You lied twice", "You lied three times"][told.size]
     )
     expect sphinx.stdout().ends_with("{false_notes(notes, secret)}{voice.invite_appeal}> ")
+  })
+}
+
+fn start_game(rules: Rules) -> HostProcess {
+  start_command("--top {rules.top} --lies {rules.lies}")
+}
+
+test "in each game, a player is told their number and their lies, and nothing untrue" (
+  drawn: Number,
+  lie_at: [Turn; 3],
+) with scenarios {
+  set_time_limit(120s)
+  with_tool(() => {
+    for rules in all_rules {
+      sphinx = start_game(rules)
+      secret = (drawn - 1) % rules.top + 1
+      turns = lie_at[..rules.lies].map(turn => (turn - 1) % rules.promise() + 1)
+      Played { told, notes } = play_to_verdict(sphinx, secret, turns, rules)
+      screen = sphinx.stdout()
+      expect screen.contains("Your number is {secret.with_commas()}.\n")
+      expect called_false(screen) == told
+      expect screen.contains("kept one lie for the road") == (told.size == 2 and rules.lies == 3)
+      expect screen.ends_with("{false_notes(notes, secret)}{voice.invite_appeal}> ")
+
+      // An appeal above the top is asked for again, and any other number takes too many lies.
+      claimed = secret % rules.top + 1
+      sphinx.type_text("{rules.top + 1}\n{claimed}\n")
+      expect sphinx.wait_for_exit(1s) == 0
+      lies = count_false(notes, claimed)
+      times: Text = if lies == 1 { "once" } else { "{lies} times" }
+      allowed = ["none", "one", "two", "three"][rules.lies]
+      expect lies > rules.lies
+      expect sphinx.stdout()
+        == screen
+          + "Give me a whole number from 1 to {rules.top.with_commas()}, or press Enter.\n> "
+          + "\nThen you lied {times}, and the sphinx allows {allowed}:\n"
+          + "{false_notes(notes, claimed)}\nShe eats you.\n"
+    }
   })
 }
 
@@ -156,7 +235,8 @@ test "she doesn't invite a fourth lie after saying that three are spent" with sc
   with_tool(() => {
     sphinx = start_command("")
     _ = play_to_verdict(sphinx, 1000, [1, 2, 3])
-    (_, some(later)) = sphinx.stdout().cut_text(accusations[2]) else panic("no third accusation")
+    (_, some(later)) =
+      sphinx.stdout().cut_text("Three lies are spent") else panic("no third accusation")
     expect not later.contains("If you have a lie left")
   })
 }
