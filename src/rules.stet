@@ -1,11 +1,11 @@
 // The games that a player may choose from.
-import ./question { highest }
+import ./question { Number, highest }
 
 // No game allows more lies than this, or takes more questions.
 pub const max_lies = 3
 pub const max_questions = 33
 
-pub type Top = Int where it is 10 | 100 | 1000 | 10_000 | 100_000 | 1_000_000
+pub type Top = Number where it is 10 | 100 | 1000 | 10_000 | 100_000 | 1_000_000
 pub type Lies = Int where 0 <= it <= max_lies
 pub type QuestionsLeft = Int where 1 <= it <= max_questions
 

@@ -2,13 +2,14 @@
 //
 // A question's share depends only on the census, the questions left and the lies allowed, and so
 // does the census after each answer. Few such states can be reached, so the build lists them all.
-// The prover takes nothing in that list on trust: it works out each state's share, and checks that
-// neither answer leads off the list. Nothing here runs during a game.
+// Nothing in that list is taken on trust: the build then works out each state's share, and checks
+// that none is more even and that neither answer leads off the list. It's proved that a list which
+// passes has the claims of a Course. Nothing here runs during a game.
 import ../question { Question, highest }
 import ../rules { Lies, Rules, all_rules, max_questions }
 import ../transcript { Answer, lies_about, survivors }
 import ../weights {
-  Census, census_after, choose, count_inside, count_kind, imbalance, share_in, splits_best,
+  Census, Swings, census_after, choose, count_inside, count_kind, imbalance, share_in, splits_best,
   swings_for, ways,
 }
 import ../game { holds_even_share }
@@ -18,7 +19,25 @@ data State { census: Census, questions_left: Int, allowed: Lies }
 // `next` has the positions of the states that the two answers lead to, unless the game is over.
 data Row { state: State, next: [Int; 2] }
 
-const rows = list_rows()
+type Course { rows: List<Row> }
+  claim every row in @rows { is_safe(row, @rows) }
+  claim every row in @rows { is_most_even(row.state) }
+  claim every rules in all_rules {
+    any row in @rows { row.state == start_of(rules) }
+  }
+
+const course = Course.new(list_rows())
+
+// This only runs during the build, which fails if it panics.
+fn Course.new(take rows: List<Row>) -> Course {
+  if not rows.all(row => is_safe(row, rows)) { panic("a game may not end with one number") }
+  if not rows.all(row => finds_none_more_even(row.state)) { panic("a share could be more even") }
+  if not all_rules.all(rules => rows.any(row => row.state == start_of(rules))) {
+    panic("a game isn't listed")
+  }
+
+  Course { rows }
+}
 
 fn start_of(rules: Rules) -> State {
   State { census: [rules.top, 0, 0, 0], questions_left: rules.promise(), allowed: rules.lies }
@@ -49,14 +68,16 @@ fn successor(state: State, agreeing: Census) -> State {
 }
 
 fn goes_on(state: State) -> Bool {
-  standing(state.census) > 1 and 1 <= state.questions_left <= max_questions
+  state.census.all(count => 0 <= count <= highest)
+    and standing(state.census) > 1
+    and 1 <= state.questions_left <= max_questions
 }
 
 fn list_rows() -> List<Row> {
   var found = all_rules.map(rules => Row { state: start_of(rules), next: [0, 0] }), at = 0
   while at < found.size {
     state = found[at].state
-    if goes_on(state) and state.census.all(count => 0 <= count <= highest) {
+    if goes_on(state) {
       share = weights.even_share(state.census, state.questions_left, state.allowed)
       for answer, agreeing in [share, rest_of(state.census, share)] {
         next = successor(state, agreeing)
@@ -72,28 +93,28 @@ fn list_rows() -> List<Row> {
   found
 }
 
-spec fn is_safe(row: Row) -> Bool {
+fn is_safe(row: Row, rows: [Row]) -> Bool {
   Row { state, next } = row
   if not goes_on(state) { return standing(state.census) == 1 }
-  share = weights.chosen_share(state.census, state.questions_left, state.allowed)
-  is_listed_at(successor(state, share), next[0])
-    and is_listed_at(successor(state, rest_of(state.census, share)), next[1])
+  share = weights.even_share(state.census, state.questions_left, state.allowed)
+  is_listed_at(successor(state, share), next[0], rows)
+    and is_listed_at(successor(state, rest_of(state.census, share)), next[1], rows)
 }
 
-spec fn is_listed_at(state: State, at: Int) -> Bool {
+fn is_listed_at(state: State, at: Int, rows: [Row]) -> Bool {
   0 <= at < rows.size and rows[at].state == state
 }
 
 proof fn row_is_safe(at: Int) {
-  require 0 <= at < rows.size
-  claim is_safe(rows[at]) by { cases at }
+  require 0 <= at < course.rows.size
+  claim is_safe(course.rows[at], course.rows)
 }
 
 // The game is at one of the listed states.
 pub spec fn is_on_course(rules: Rules, transcript: [Answer]) -> Bool {
   opaque
   transcript.size <= rules.promise()
-    and any row in rows { row.state == state_after(rules, transcript) }
+    and any row in course.rows { row.state == state_after(rules, transcript) }
 }
 
 spec fn state_after(rules: Rules, transcript: [Answer]) -> State {
@@ -116,7 +137,7 @@ pub proof fn starts_on_course(rules: Rules, transcript: [Answer]) {
 
   // So the game begins at one of the first rows.
   prove state_after(rules, transcript) == start_of(rules)
-  prove any row in rows { row.state == start_of(rules) } by { cases rules.top, rules.lies }
+  prove all_rules.has(rules)
 }
 
 proof fn census_adds_up(rules: Rules, transcript: [Answer]) {
@@ -128,7 +149,7 @@ pub proof fn has_a_question_left(rules: Rules, transcript: [Answer]) {
   claim transcript.size < rules.promise() and survivors(rules, transcript).size > 1
   claim goes_on(state_after(rules, transcript))
 
-  if rows.find_where(row => row.state == state_after(rules, transcript)) is some(at) {
+  if course.rows.find_where(row => row.state == state_after(rules, transcript)) is some(at) {
     row_is_safe(at)
   }
 
@@ -209,7 +230,7 @@ pub proof fn stays_on_course(rules: Rules, transcript: [Answer], answer: Answer)
   has_a_question_left(rules, transcript)
   answer_moves_the_census(rules, transcript, answer)
   unfold is_on_course(rules, transcript)
-  if rows.find_where(row => row.state == state_after(rules, transcript)) is some(at) {
+  if course.rows.find_where(row => row.state == state_after(rules, transcript)) is some(at) {
     row_is_safe(at)
   }
 }
@@ -247,9 +268,57 @@ spec fn is_most_even(state: State) -> Bool {
   }
 }
 
+fn finds_none_more_even(state: State) -> Bool {
+  claim if result { is_most_even(state) }
+
+  if not goes_on(state) { return true }
+  census = state.census
+  swings = swings_for(state.questions_left, state.allowed)
+  share = weights.even_share(census, state.questions_left, state.allowed)
+  whole = weigh(census, swings)
+  chosen = (2 * weigh(share, swings) - whole).abs()
+  if chosen <= 1 { return true }
+
+  for a in 0..census[0] + 1 {
+    invariant every i in 0..a {
+      every j in 0..=census[1] {
+        every k in 0..=census[2] {
+          every l in 0..=census[3] { chosen <= gap(state, i, j, k, l) }
+        }
+      }
+    }
+
+    for b in 0..census[1] + 1 {
+      invariant every j in 0..b {
+        every k in 0..=census[2] {
+          every l in 0..=census[3] { chosen <= gap(state, a, j, k, l) }
+        }
+      }
+
+      for c in 0..census[2] + 1 {
+        invariant every k in 0..c {
+          every l in 0..=census[3] { chosen <= gap(state, a, b, k, l) }
+        }
+
+        for d in 0..census[3] + 1 {
+          invariant every l in 0..d { chosen <= gap(state, a, b, c, l) }
+
+          if (2 * weigh([a, b, c, d], swings) - whole).abs() < chosen { return false }
+        }
+      }
+    }
+  }
+
+  true
+}
+
+fn weigh(share: Census, swings: Swings) -> Int {
+  share[0] * swings[0] + share[1] * swings[1] + share[2] * swings[2] + share[3] * swings[3]
+}
+
 proof fn row_is_most_even(at: Int) {
-  require 0 <= at < rows.size
-  claim is_most_even(rows[at].state) by { cases at }
+  require 0 <= at < course.rows.size
+  claim is_most_even(course.rows[at].state)
 }
 
 proof fn choose_counts_exact_lies(questions: Int) {
@@ -271,6 +340,25 @@ proof fn choose_counts_exact_lies(questions: Int) {
   }
 }
 
+spec fn weight_of(state: State) -> Int {
+  State { census, questions_left, allowed } = state
+  census[0] * ways(questions_left, allowed)
+    + census[1] * ways(questions_left, allowed - 1)
+    + census[2] * ways(questions_left, allowed - 2)
+    + census[3] * ways(questions_left, allowed - 3)
+}
+
+proof fn weights_differ_by_the_gap(state: State, inside: Census) {
+  require goes_on(state), every lies in 0..=3 { 0 <= inside[lies] <= state.census[lies] }
+
+  spec yes = weight_of(successor(state, inside))
+  spec no = weight_of(successor(state, rest_of(state.census, inside)))
+  claim max(yes - no, no - yes) == gap(state, inside[0], inside[1], inside[2], inside[3]) by {
+    choose_counts_exact_lies(state.questions_left - 1)
+    cases state.allowed
+  }
+}
+
 proof fn imbalance_is_the_gap(rules: Rules, transcript: [Answer], question: Question) {
   require transcript.size < rules.promise(), goes_on(state_after(rules, transcript))
 
@@ -280,7 +368,13 @@ proof fn imbalance_is_the_gap(rules: Rules, transcript: [Answer], question: Ques
 
   answer_moves_the_census(rules, transcript, Answer { question, is_yes: true })
   answer_moves_the_census(rules, transcript, Answer { question, is_yes: false })
-  choose_counts_exact_lies(rules.promise() - 1 - transcript.size)
+  state = state_after(rules, transcript)
+  prove weights.weight(rules, transcript + [Answer { question, is_yes: true }])
+    == weight_of(successor(state, inside))
+  prove weights.weight(rules, transcript + [Answer { question, is_yes: false }])
+    == weight_of(successor(state, rest_of(state.census, inside)))
+  weights_differ_by_the_gap(state, inside)
+  unfold imbalance(rules, transcript, question)
 }
 
 proof fn other_is_no_more_even(
@@ -300,7 +394,7 @@ proof fn other_is_no_more_even(
   share = weights.chosen_share(state.census, state.questions_left, state.allowed)
   prove imbalance(rules, transcript, question) == gap(state, share[0], share[1], share[2], share[3])
   unfold is_on_course(rules, transcript)
-  if rows.find_where(row => row.state == state) is some(at) { row_is_most_even(at) }
+  if course.rows.find_where(row => row.state == state) is some(at) { row_is_most_even(at) }
 }
 
 pub proof fn no_question_is_more_even(rules: Rules, transcript: [Answer], question: Question) {
