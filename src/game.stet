@@ -36,6 +36,10 @@ pub fn play<E>(rules: Rules, ask: fn(Question, Candidates) -> Bool fails E) -> V
     splits_best(rules, candidates.transcript, question) and question.is_in_order()
   }
 
+  claim before put_question(question, _, _) {
+    every range in question.ranges { range.last <= rules.top }
+  }
+
   // Only the player can stop a game short of its verdict.
   claim fails == (put_question failed _)
   claim if succeeds {
@@ -123,6 +127,7 @@ pub fn next_question(candidates: Candidates) -> Question {
   }
 
   claim result.is_in_order()
+  claim every range in result.ranges { range.last <= candidates.rules.top }
   claim never panics except ["deep recursion"]
   claim terminates
 
@@ -173,6 +178,7 @@ fn question_between(runs: [Run], cuts: [Int]) -> Question {
   proved require every cut in cuts { 0 <= cut <= numbers.size }
   claim every rank, number in numbers { result.has(number) == (side_of(cuts, rank) == 1) }
   claim result.is_in_order() and result.ranges.size == cuts.size / 2
+  claim every range in result.ranges { numbers.has(range.last) }
   claim never panics
 
   ranges = List.filled_by(cuts.size / 2, i => Range {

@@ -114,6 +114,11 @@ fn play_with_person(rules: Rules) {
   // Whatever is typed, she never runs out of questions or of numbers.
   claim never panics except ["deep recursion"]
 
+  // The game that she describes and plays is the one that was chosen.
+  claim before game.play(played, _) {
+    played == rules and io.write_stdout(voice.greeting(rules)) returned _
+  }
+
   // It gets to the verdict, unless the player leaves or the input or the output breaks.
   claim if succeeds {
     has_shown_verdict() or read_answer failed Unfinished.walked_away
