@@ -61,7 +61,8 @@ pub fn Candidates.record(edit self, take answer: Answer) {
   runs.reserve(@runs.size + 2 * answer.question.ranges.size)
   for at, run in @runs {
     invariant is_in_order(runs) and every kept in runs { kept.lies <= @rules.lies }
-    invariant every kept in runs { at > 0 and kept.range.last <= @runs[at - 1].range.last }
+
+    // No number in the runs so far has been lost, unless it now has too many lies.
     invariant every number in 1..=@rules.top {
       if covers(@runs[..at], number) and lies_about(after, number) <= @rules.lies {
         covers(runs, number)

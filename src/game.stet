@@ -158,13 +158,15 @@ fn cuts_for(blocks: [Block], questions_left: QuestionsLeft, allowed: Lies) -> Li
   // piece, the fourth and so on, which are never more than the others.
   proof kinds_fill_the_row(blocks)
   prove census.sum() == size_of(blocks)
-  prove every count in census { count >= 0 }
   if cuts.size % 2 == 1 { cuts.push(census.sum()) }
   prove every lies in 0..=3 {
     count_on(beads(blocks), cuts, 0, lies) == count_on(beads(blocks), inner_cuts, 0, lies)
       and count_on(beads(blocks), cuts, 1, lies) == count_on(beads(blocks), inner_cuts, 1, lies)
   } by {
+    // A cut at the very end changes nothing on side 0.
     necklace.later_cuts_change_nothing(beads(blocks), inner_cuts, cuts, 0, lies)
+
+    // Nor does it on side 1.
     necklace.later_cuts_change_nothing(beads(blocks), inner_cuts, cuts, 1, lies)
   }
 

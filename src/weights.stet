@@ -120,14 +120,6 @@ pub fn even_share(census: Census, questions_left: QuestionsLeft, allowed: Lies) 
     // No swing is over 5,000, so nothing here overflows.
     invariant -lies * 5000 * highest <= tilt <= lies * 5000 * highest
     invariant tilt == tilt_before(census, swings, lies)
-    invariant every kind in 0..=max_lies {
-      share[kind]
-        == if kind < lies {
-          greedy_count(census, swings, kind, tilt_before(census, swings, kind))
-        } else {
-          0
-        }
-    }
 
     swing = swings[lies]
     prove 0 <= swing <= 5000

@@ -63,10 +63,6 @@ proof fn question_follows_the_cuts(candidates: Candidates) {
   runs_list_the_survivors(candidates)
   survivors_are_in_order(candidates.rules, candidates.transcript)
   unfold next_question
-  prove next_question(candidates) == question_between(
-    candidates.runs,
-    cuts_for(blocks_of(candidates.runs), candidates.questions_left(), candidates.rules.lies),
-  )
 }
 
 proof fn beads_decide_the_blocks(a: [Block], b: [Block]) {

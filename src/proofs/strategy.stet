@@ -149,6 +149,7 @@ pub proof fn has_a_question_left(rules: Rules, transcript: [Answer]) {
   claim transcript.size < rules.promise() and survivors(rules, transcript).size > 1
   claim goes_on(state_after(rules, transcript))
 
+  // A listed state either goes on or has one number left.
   if course.rows.find_where(row => row.state == state_after(rules, transcript)) is some(at) {
     row_is_safe(at)
   }
@@ -229,7 +230,6 @@ pub proof fn stays_on_course(rules: Rules, transcript: [Answer], answer: Answer)
 
   has_a_question_left(rules, transcript)
   answer_moves_the_census(rules, transcript, answer)
-  unfold is_on_course(rules, transcript)
   if course.rows.find_where(row => row.state == state_after(rules, transcript)) is some(at) {
     row_is_safe(at)
   }
@@ -268,6 +268,7 @@ spec fn is_most_even(state: State) -> Bool {
   }
 }
 
+// This is how the build finds out whether `is_most_even` holds.
 fn finds_none_more_even(state: State) -> Bool {
   claim if result { is_most_even(state) }
 
@@ -280,6 +281,7 @@ fn finds_none_more_even(state: State) -> Bool {
   if chosen <= 1 { return true }
 
   for a in 0..census[0] + 1 {
+    // No share that has been tried is more even.
     invariant every i in 0..a {
       every j in 0..=census[1] {
         every k in 0..=census[2] {
@@ -374,7 +376,6 @@ proof fn imbalance_is_the_gap(rules: Rules, transcript: [Answer], question: Ques
   prove weights.weight(rules, transcript + [Answer { question, is_yes: false }])
     == weight_of(successor(state, rest_of(state.census, inside)))
   weights_differ_by_the_gap(state, inside)
-  unfold imbalance(rules, transcript, question)
 }
 
 proof fn other_is_no_more_even(
