@@ -46,6 +46,9 @@ pub fn play<E>(rules: Rules, ask: fn(Question, Candidates) -> Bool fails E) -> V
     result.transcript.size <= rules.promise() and 1 <= result.number <= rules.top
   }
 
+  // No game takes more than the owner's 33 questions, whatever the table of promises says.
+  claim if succeeds { result.transcript.size <= 33 }
+
   // It names the number of anyone who lied no more than the rules allow.
   claim if succeeds {
     every secret in 1..=rules.top {
