@@ -134,7 +134,7 @@ pub fn even_share(census: Census, questions_left: QuestionsLeft, allowed: Lies) 
 }
 
 // Both come at the third question of a small game, when there are too few light survivors to make
-// up for the heavy ones. The proof fails if a game can reach any other such census.
+// up for the heavy ones. The build fails if a game can reach any other such census.
 table better_share(allowed: Lies, questions_left: QuestionsLeft, census: Census) -> Census? {
   3 | 11 | [2, 7, 1, 0]    => [2, 1, 0, 0]     // A top of 10. The weights differ by 5, and not 35.
   3 | 15 | [25, 50, 25, 0] => [13, 22, 19, 0]  // A top of 100. They differ by 0, and not 14.
