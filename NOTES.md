@@ -1,10 +1,11 @@
 # Notes
 
 ## Open questions
-- What does "never silently ignored" ask of an option that's given twice? Here two different values
-  of `--top` or of `--lies` exit with 2. A repeated `--games`, `--liar` or `--seed` takes its last.
-- In a small game, the first numbers can sink at the same answer that proves a lie. Should she say
-  both? Here she makes one remark a turn at most, so she accuses, and doesn't mention the sinking.
+- "Or more" was to change only the wording. But may an appeal list other answers than it used to?
+  With `--top 10 --lies 0`, a player who has 9 says no to "6 or more", and then yes to "4 or more".
+  That yes was false of "from 4 to 5", and is true now. Here rules 3, 6 and 7 come first, so an appeal
+  judges each answer by the words that were asked. This only matters to a number that had already
+  fallen, and was above all that stood.
 
 ## Rules that must always hold
 These hold in each of the 24 games. The top is the game's `--top`, and K is its `--lies`.
@@ -22,11 +23,18 @@ These hold in each of the 24 games. The top is the game's `--top`, and K is its 
 - `--top` is 10, 100, 1,000, 10,000, 100,000 or 1,000,000, with all of its commas or none. `--lies`
   is 0, 1, 2 or 3. Any other value, even +1 or 010, is a bad command line, and the message names the
   option and what it allows. Both may come before or after `self-play`.
+- Two different values of `--top` or of `--lies` are refused. A repeated `--games`, `--liar` or
+  `--seed` takes its last.
 - Her promise is the fewest questions that any strategy could promise for that top and those lies.
 - Numbers start at 1. After a lie too many, she names the one number that fits, and hears an appeal.
 - A line of input may be of any length.
 - The questions are the same in every game that has the same options and answers. Nothing in them is
   random.
+- A range of several numbers that ends at the highest one still standing is asked as "51 or more",
+  which includes every number up to the top. A range of one number is just that number, and any
+  other has both of its ends.
+- In a list of ranges, "or more" is the last line, and the numbers are padded to the widest that's
+  shown. The verdict and an appeal quote a question in the form that it was asked in.
 - A game ends as soon as one number is left, so it may take fewer questions than she promised.
 - A reply that isn't y, yes, n, no, q or quit, in any case, is asked for again and doesn't count.
 - The greeting gives the top, the promise and the lies that are allowed.
@@ -35,6 +43,7 @@ These hold in each of the 24 games. The top is the game's `--top`, and K is its 
   left.
 - She says that the first numbers sink when the count first falls below the top. Her other remarks
   come when it falls from above to or past 100,000, 10,000, 1,000, 100 or 10.
+- She makes one remark a turn at most, and an accusation comes first.
 - The verdict only says that a lie was kept for the road if one was.
 - After the verdict the player may give their real number, and is shown the answers that were false
   of it, and how many she allows. An empty line, y, n or q ends the program instead.
