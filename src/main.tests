@@ -362,6 +362,18 @@ test "self-play takes a count, a liar and a seed" with scenarios {
   })
 }
 
+test "self-play takes the last of a repeated count, liar or seed" with scenarios {
+  with_tool(() => {
+    played =
+      run_command("self-play --games 3 --liar eager --seed 4 --games 20 --liar cunning --seed 5")
+    expect played.exit_code == 0
+    expect played.stdout.starts_with(
+      self_play.report(Rules {}, self_play.run(Rules {}, [:cunning], 20, 5))
+    )
+    expect played.stdout.ends_with("with --seed 5.\n")
+  })
+}
+
 test "self-play draws a new seed each time, and sets every liar to play" with scenarios {
   with_tool(() => {
     first = run_command("self-play --games 6").stdout

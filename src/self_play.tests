@@ -22,6 +22,22 @@ test "a seed gives the default game the results that it always has" {
   expect tallies.map(tally => tally.questions) == [2800, 3259, 3212, 3200, 3247, 3212]
 }
 
+test "a seed gives each game the lies and the questions that it always has" {
+  // There's a row for each top, and a column for each number of lies.
+  totals = [
+    [(0, 2046), (466, 3630), (933, 4968), (1407, 6329)],
+    [(0, 4037), (479, 5959), (962, 7618), (1367, 8947)],
+    [(0, 5995), (491, 8255), (965, 10023), (1457, 11837)],
+    [(0, 8021), (481, 10404), (977, 12355), (1479, 14317)],
+    [(0, 10013), (488, 12519), (995, 14786), (1482, 16665)],
+    [(0, 11963), (498, 14740), (993, 17005), (1475, 18930)],
+  ]
+
+  (row, lies) = (each(0..tops.size), each(0..4))
+  tally = total(run(Rules { top: tops[row], lies }, Tactic.all, 600, 1))
+  expect (tally.lies, tally.questions) == totals[row][lies]
+}
+
 test "the batches add up to the same games played one by one" {
   var expected = Tally {}
   for index in 0..150 { expected.add(play_one(Rules {}, :random, 7, index)) }
