@@ -138,9 +138,19 @@ pub fn next_question(candidates: Candidates) -> Question {
   proof survivors_are_in_order(candidates.rules, candidates.transcript)
   blocks = blocks_of(candidates.runs)
   cuts = cuts_for(blocks, candidates.questions_left(), candidates.rules.lies)
-  question = question_between(candidates.runs, cuts)
+  var question = question_between(candidates.runs, cuts)
+  open_last_range(edit question, candidates)
   proof question_holds_a_side(candidates, blocks, cuts, question)
   question
+}
+
+// A range of several numbers that ends at the highest survivor is asked as "or more". Those words
+// take in the dropped numbers above it too, and an appeal may be for one of them. So the range has
+// to go on to the top, or she could call a true answer false.
+fn open_last_range(edit question: Question, candidates: Candidates) {
+  highest_run = candidates.runs.last() else return
+  edit range = question.ranges.last() else return
+  if range.size() > 1 and range.last == highest_run.range.last { range.last = candidates.rules.top }
 }
 
 // Returns an even number of cuts, which set the even share apart from the rest.

@@ -5,10 +5,13 @@ import ./rules { all_rules }
 
 fn with_tool(scene: fn()) { scenarios.run(main, autostart: false, scene) }
 
+// The player takes "or more" at its word, as a range that ends here, far above any top.
+const no_end = 1_000_000_000
+
 // Reads the numbers on a line as a person would, as a range. Returns none if there aren't any.
 fn read_range(line: Str) -> (Int, Int)? {
   ends = line.replace(",", "").replace("?", "").words().filter_map(word => word.to_int())
-  (try ends.first(), try ends.last())
+  (try ends.first(), if line.contains(" or more") { no_end } else { try ends.last() })
 }
 
 fn last_question(screen: Str) -> List<(Int, Int)> {
@@ -23,15 +26,19 @@ fn is_among(ranges: [(Int, Int)], number: Int) -> Bool {
 // A question as the player read it, and what they typed.
 data Note { ranges: List<(Int, Int)>, said_yes: Bool }
 
-// Item i counts the numbers that contradict i notes. One number stands for all of those between the
-// same two edges.
-fn count_survivors(rules: Rules, notes: [Note]) -> [Int; 4] {
+// One number stands for all of those between the same two edges.
+fn edges_of(rules: Rules, notes: [Note]) -> List<Int> {
   var edges: List<Int> = [1, rules.top + 1]
   for note in notes {
     for (first, last) in note.ranges { edges.extend([first, last + 1]) }
   }
 
-  edges.sort()
+  edges.filter(edge => edge <= rules.top + 1).sorted()
+}
+
+// Item i counts the numbers that contradict i notes.
+fn count_survivors(rules: Rules, notes: [Note]) -> [Int; 4] {
+  edges = edges_of(rules, notes)
   var counts = [0; 4]
   for at in 1..edges.size {
     lies = count_false(notes, edges[at - 1])
@@ -39,6 +46,13 @@ fn count_survivors(rules: Rules, notes: [Note]) -> [Int; 4] {
   }
 
   counts
+}
+
+fn highest_standing(rules: Rules, notes: [Note]) -> Int {
+  edges_of(rules, notes)
+      .map(edge => edge - 1)
+      .last_where(number => count_false(notes, number) <= rules.lies)
+    else panic("no number stands")
 }
 
 fn count_false(notes: [Note], number: Int) -> Int {
@@ -81,6 +95,7 @@ fn false_notes(notes: [Note], number: Int) -> Text {
     if is_among(note.ranges, number) == note.said_yes { continue }
     ranges = note.ranges.map(((first, last)) => {
       if first == last { return first.with_commas() }
+      if last == no_end { return "{first.with_commas()} or more" }
       "from {first.with_commas()} to {last.with_commas()}"
     })
 
@@ -132,7 +147,18 @@ fn play_to_verdict(
 
     if lie_at.has(turn) { told.push(turn) }
     ranges = last_question(screen)
-    expect 1 <= ranges.size <= 3 and ranges.all(((first, last)) => 1 <= first <= last <= rules.top)
+    expect 1 <= ranges.size <= 3
+
+    // No number that's shown is above the highest that stands, and that one is only shown alone.
+    ceiling = highest_standing(rules, notes)
+    for at, (first, last) in ranges {
+      if last == no_end {
+        expect 1 <= first < ceiling and at == ranges.size - 1
+      } else {
+        expect 1 <= first <= last < ceiling or first == last == ceiling
+      }
+    }
+
     said_yes = is_among(ranges, secret) != lie_at.has(turn)
     notes.push(Note { ranges, said_yes })
     sphinx.type_text(if said_yes { "y\n" } else { "n\n" })
@@ -256,6 +282,22 @@ test "an appeal for any other number is shown all that was false of it" (
       and sphinx.stdout().ends_with(
         "> \nThen you lied {lies} times, and the sphinx allows three:\n{false_notes(notes, claimed)}\nShe eats you.\n"
       )
+  })
+}
+
+// Only 1 to 5 stand at the second question, but 9 is "4 or more" all the same.
+test "an appeal judges \"or more\" by its words, even for a number that had fallen" with scenarios {
+  with_tool(() => {
+    first_lie = "\n  Question 1: is it 6 or more?\n  You said no.\n"
+    second_lie = "\n  Question 2: is it 4 or more?\n  You said no.\n"
+    (typed, expected) = each(
+      ("n\ny\nn\n9\n", "once, and the sphinx allows none:\n{first_lie}"),
+      ("n\nn\nn\nn\n9\n", "2 times, and the sphinx allows none:\n{first_lie}{second_lie}"),
+    )
+
+    screen = run_command("--top 10 --lies 0", input: typed).stdout
+    expect screen.contains("(5 numbers still stand)\nIs your number 4 or more?\n")
+    expect screen.ends_with("Then you lied {expected}\nShe eats you.\n")
   })
 }
 

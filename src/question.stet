@@ -11,6 +11,9 @@ pub fn Range.has(self, number: Int) -> Bool { @first <= number <= @last }
 
 pub fn Range.size(self) -> Int { @last - @first + 1 }
 
+// Whether the range is asked as "51 or more", in a game that has this top.
+pub fn Range.is_open(self, top: Number) -> Bool { @size() > 1 and @last == top }
+
 // "Is your number in one of these ranges?"
 pub data Question { ranges: List<Range> }
 

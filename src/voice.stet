@@ -3,7 +3,7 @@ import ./candidates { Candidates }
 import ./game { Verdict }
 import ./question { Number, Question, Range }
 import ./rules { Lies, Rules }
-import ./transcript { Answer, false_answers }
+import ./transcript { false_answers }
 
 pub type Reply = yes | no | quit
 
@@ -95,28 +95,36 @@ table Milestone | standing: Int | remark: Str {
 pub fn ask(question: Question, candidates: Candidates) -> Text {
   heading = "\nQuestion {candidates.transcript.size + 1}"
     + " ({candidates.survivor_count().with_commas()} numbers still stand)\n"
-  if question.ranges is [range] { return "{heading}Is your number {range_text(range)}?\n" }
+  top = candidates.rules.top
+  if question.ranges is [range] { return "{heading}Is your number {range_text(range, top)}?\n" }
 
   // The digits line up, so that they're easy to compare.
-  width = question.ranges.map(range => range.last.with_commas().size).max() else 0
+  shown = question.ranges.map(range => if range.is_open(top) { range.first } else { range.last })
+  width = shown.map(number => number.with_commas().size).max() else 0
   var text = "{heading}Is your number any of these?\n"
   for range in question.ranges {
     text.add("    {range.first.with_commas().pad_start(width)}")
-    if range.size() > 1 { text.add(" to {range.last.with_commas().pad_start(width)}") }
+    if range.is_open(top) {
+      text.add(" or more")
+    } else if range.size() > 1 {
+      text.add(" to {range.last.with_commas().pad_start(width)}")
+    }
+
     text.add("\n")
   }
 
   text
 }
 
-fn range_text(range: Range) -> Text {
+fn range_text(range: Range, top: Number) -> Text {
+  if range.is_open(top) { return "{range.first.with_commas()} or more" }
   if range.size() == 1 { return range.first.with_commas() }
   "from {range.first.with_commas()} to {range.last.with_commas()}"
 }
 
 pub fn pronounce(verdict: Verdict) -> Text {
   "\nThe sphinx opens her other eye.\n\nYour number is {verdict.number.with_commas()}.\n"
-    + "{judgment(verdict.lies.size, verdict.rules.lies)}\n{list_lies(verdict.transcript, verdict.lies)}"
+    + "{judgment(verdict.lies.size, verdict.rules.lies)}\n{list_lies(verdict, verdict.lies)}"
 }
 
 table judgment(lies: Int, allowed: Lies) -> Str {
@@ -127,11 +135,11 @@ table judgment(lies: Int, allowed: Lies) -> Str {
   _ | _ => "You lied three times, for all the good that it did you:"
 }
 
-fn list_lies(transcript: [Answer], lies: [Int]) -> Text {
+fn list_lies(verdict: Verdict, lies: [Int]) -> Text {
   var text = ""
   for at in lies {
-    answer = transcript[at]
-    ranges = answer.question.ranges.map(range => range_text(range)).join(", or ")
+    answer = verdict.transcript[at]
+    ranges = answer.question.ranges.map(range => range_text(range, verdict.rules.top)).join(", or ")
     said = if answer.is_yes { "yes" } else { "no" }
     text.add("\n  Question {at + 1}: is it {ranges}?\n  You said {said}.\n")
   }
@@ -154,5 +162,5 @@ pub fn answer_appeal(verdict: Verdict, number: Number) -> Text {
   times: Text = if lies.size == 1 { "once" } else { "{lies.size} times" }
   allowed = ["none", "one", "two", "three"][verdict.rules.lies]
   "\nThen you lied {times}, and the sphinx allows {allowed}:\n"
-    + "{list_lies(verdict.transcript, lies)}\nShe eats you.\n"
+    + "{list_lies(verdict, lies)}\nShe eats you.\n"
 }

@@ -51,6 +51,25 @@ test "one range takes one line, and several are lined up" {
     == "{heading}Is your number any of these?\n        5 to    90\n      700\n      999 to 1,000\n"
 }
 
+test "a range of several numbers that reaches the top has no upper end, and isn't padded to it" {
+  (ends, expected) = each(
+    ([(51, 1000)], "51 or more?\n"),
+    ([(999, 1000)], "999 or more?\n"),
+    ([(51, 999)], "from 51 to 999?\n"),
+    ([(1000, 1000)], "1,000?\n"),
+  )
+
+  heading = "\nQuestion 1 (1,000 numbers still stand)\nIs your number "
+  start = Candidates.new(Rules { top: 1000 })
+  expect ask(question_of(ends), start) == heading + expected
+  expect ask(question_of([(8, 62), (99, 1000)]), start)
+    == "{heading}any of these?\n     8 to 62\n    99 or more\n"
+  expect ask(question_of([(2, 2), (8, 62), (100, 1000)]), start)
+    == "{heading}any of these?\n      2\n      8 to  62\n    100 or more\n"
+  expect ask(question_of([(8, 62), (1000, 1000)]), start)
+    == "{heading}any of these?\n        8 to    62\n    1,000\n"
+}
+
 test "the verdict repeats each false answer" {
   transcript: List<Answer> = [
     Answer { question: question_of([(1, 5000)]), is_yes: true },

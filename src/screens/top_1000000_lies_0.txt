@@ -6,71 +6,71 @@ I will ask 20 questions at most. You may not lie to me.
 Answer y or n, or q to walk away. A range includes both of its ends.
 
 Question 1 (1,000,000 numbers still stand)
-Is your number from 500,001 to 1,000,000?
+Is your number 500,001 or more?
 > 
 Somewhere in the desert, the first numbers sink into the sand.
 
 Question 2 (500,000 numbers still stand)
-Is your number from 250,001 to 500,000?
+Is your number 250,001 or more?
 > 
 Question 3 (250,000 numbers still stand)
-Is your number from 125,001 to 250,000?
+Is your number 125,001 or more?
 > 
 Question 4 (125,000 numbers still stand)
-Is your number from 62,501 to 125,000?
+Is your number 62,501 or more?
 > 
 Nine in ten are dust. I have not yet had to move a paw.
 
 Question 5 (62,500 numbers still stand)
-Is your number from 31,251 to 62,500?
+Is your number 31,251 or more?
 > 
 Question 6 (31,250 numbers still stand)
-Is your number from 15,626 to 31,250?
+Is your number 15,626 or more?
 > 
 Question 7 (15,625 numbers still stand)
-Is your number from 7,814 to 15,625?
+Is your number 7,814 or more?
 > 
 A man from Thebes got this far. He was sure of himself too.
 
 Question 8 (7,813 numbers still stand)
-Is your number from 3,908 to 7,813?
+Is your number 3,908 or more?
 > 
 Question 9 (3,907 numbers still stand)
-Is your number from 1,955 to 3,907?
+Is your number 1,955 or more?
 > 
 Question 10 (1,954 numbers still stand)
-Is your number from 978 to 1,954?
+Is your number 978 or more?
 > 
 The wind is dropping. I can hear your number breathing.
 
 Question 11 (977 numbers still stand)
-Is your number from 490 to 977?
+Is your number 490 or more?
 > 
 Question 12 (489 numbers still stand)
-Is your number from 246 to 489?
+Is your number 246 or more?
 > 
 Question 13 (245 numbers still stand)
-Is your number from 124 to 245?
+Is your number 124 or more?
 > 
 Question 14 (123 numbers still stand)
-Is your number from 63 to 123?
+Is your number 63 or more?
 > 
 So few. I could greet them all by name.
 
 Question 15 (62 numbers still stand)
-Is your number from 32 to 62?
+Is your number 32 or more?
 > 
 Question 16 (31 numbers still stand)
-Is your number from 17 to 31?
+Is your number 17 or more?
 > 
 Question 17 (16 numbers still stand)
-Is your number from 9 to 16?
+Is your number 9 or more?
 > 
 Question 18 (8 numbers still stand)
-Is your number from 5 to 8?
+Is your number 5 or more?
 > 
 Question 19 (4 numbers still stand)
-Is your number from 3 to 4?
+Is your number 3 or more?
 > 
 Question 20 (2 numbers still stand)
 Is your number 2?

@@ -7,7 +7,7 @@ It will not help you.
 Answer y or n, or q to walk away. A range includes both of its ends.
 
 Question 1 (1,000 numbers still stand)
-Is your number from 501 to 1,000?
+Is your number 501 or more?
 > 
 Question 2 (1,000 numbers still stand)
 Is your number from 251 to 750?
@@ -57,15 +57,15 @@ Is your number from 329 to 983?
 > 
 Question 12 (108 numbers still stand)
 Is your number any of these?
-        3 to   315
-      993 to 1,000
+      3 to 315
+    993 or more
 > 
 So few. I could greet them all by name.
 
 Question 13 (73 numbers still stand)
 Is your number any of these?
-        4 to   200
-      996 to 1,000
+      4 to 200
+    996 or more
 > 
 Her tail twitches. No number fits all that you have said. You have lied to me.
 
@@ -83,13 +83,13 @@ Is your number any of these?
 Her claws come out a little. That is two lies, at the least.
 
 Question 17 (9 numbers still stand)
-Is your number from 6 to 1,000?
+Is your number 6 or more?
 > 
 Question 18 (4 numbers still stand)
 Is your number from 4 to 5?
 > 
 Question 19 (3 numbers still stand)
-Is your number from 4 to 1,000?
+Is your number 4 or more?
 > 
 She smiles. Three lies are spent, traveler. Only the truth is left to you.
 
@@ -101,13 +101,13 @@ The sphinx opens her other eye.
 Your number is 1,000.
 You lied three times, for all the good that it did you:
 
-  Question 1: is it from 501 to 1,000?
+  Question 1: is it 501 or more?
   You said no.
 
   Question 9: is it from 3 to 207, or from 363 to 984?
   You said yes.
 
-  Question 17: is it from 6 to 1,000?
+  Question 17: is it 6 or more?
   You said no.
 
 If you say that I am wrong, tell me your number. If not, press Enter.

@@ -7,7 +7,7 @@ It will not help you.
 Answer y or n, or q to walk away. A range includes both of its ends.
 
 Question 1 (100 numbers still stand)
-Is your number from 51 to 100?
+Is your number 51 or more?
 > 
 Question 2 (100 numbers still stand)
 Is your number from 26 to 75?
@@ -21,13 +21,13 @@ Question 4 (46 numbers still stand)
 Is your number from 45 to 70?
 > 
 Question 5 (26 numbers still stand)
-Is your number from 41 to 71?
+Is your number 41 or more?
 > 
 Question 6 (19 numbers still stand)
 Is your number from 28 to 38?
 > 
 Question 7 (13 numbers still stand)
-Is your number from 36 to 40?
+Is your number 36 or more?
 > 
 She leans closer. If you have a lie left, now would be the time.
 
@@ -37,7 +37,7 @@ Is your number from 38 to 39?
 She smiles. Your one lie is spent, traveler. Only the truth is left to you.
 
 Question 9 (4 numbers still stand)
-Is your number from 38 to 40?
+Is your number 38 or more?
 > 
 Question 10 (2 numbers still stand)
 Is your number 37?

@@ -7,40 +7,40 @@ It will not help you.
 Answer y or n, or q to walk away. A range includes both of its ends.
 
 Question 1 (100 numbers still stand)
-Is your number from 51 to 100?
+Is your number 51 or more?
 > 
 Question 2 (100 numbers still stand)
 Is your number from 26 to 75?
 > 
 Question 3 (100 numbers still stand)
 Is your number any of these?
-     38 to  73
-     94 to 100
+    38 to 73
+    94 or more
 > 
 Somewhere in the desert, the first numbers sink into the sand.
 
 Question 4 (82 numbers still stand)
 Is your number any of these?
-     21 to  43
-     66 to 100
+    21 to 43
+    66 or more
 > 
 Question 5 (62 numbers still stand)
 Is your number any of these?
-     41 to  71
-     97 to 100
+    41 to 71
+    97 or more
 > 
 Question 6 (52 numbers still stand)
 Is your number any of these?
-     43 to  58
-     69 to 100
+    43 to 58
+    69 or more
 > 
 Question 7 (38 numbers still stand)
 Is your number any of these?
     42 to 59
-    66 to 71
+    66 or more
 > 
 Question 8 (27 numbers still stand)
-Is your number from 41 to 68?
+Is your number 41 or more?
 > 
 Question 9 (15 numbers still stand)
 Is your number from 42 to 67?
@@ -53,12 +53,12 @@ Is your number from 42 to 62?
 She leans closer. If you have a lie left, now would be the time.
 
 Question 11 (7 numbers still stand)
-Is your number from 64 to 67?
+Is your number 64 or more?
 > 
 She smiles. Two lies are spent, traveler. Only the truth is left to you.
 
 Question 12 (5 numbers still stand)
-Is your number from 66 to 67?
+Is your number 66 or more?
 > 
 Question 13 (3 numbers still stand)
 Is your number 65?
@@ -71,10 +71,10 @@ The sphinx opens her other eye.
 Your number is 64.
 You lied twice, for all the good that it did you:
 
-  Question 1: is it from 51 to 100?
+  Question 1: is it 51 or more?
   You said no.
 
-  Question 4: is it from 21 to 43, or from 66 to 100?
+  Question 4: is it from 21 to 43, or 66 or more?
   You said yes.
 
 If you say that I am wrong, tell me your number. If not, press Enter.

@@ -6,12 +6,12 @@ I will ask 4 questions at most. You may not lie to me.
 Answer y or n, or q to walk away. A range includes both of its ends.
 
 Question 1 (10 numbers still stand)
-Is your number from 6 to 10?
+Is your number 6 or more?
 > 
 Somewhere in the desert, the first numbers sink into the sand.
 
 Question 2 (5 numbers still stand)
-Is your number from 9 to 10?
+Is your number 9 or more?
 > 
 Question 3 (2 numbers still stand)
 Is your number 10?
@@ -26,7 +26,7 @@ If you say that I am wrong, tell me your number. If not, press Enter.
 > 
 Then you lied once, and the sphinx allows none:
 
-  Question 2: is it from 9 to 10?
+  Question 2: is it 9 or more?
   You said yes.
 
 She eats you.
