@@ -484,6 +484,16 @@ test "the owner's sample games, word for word" with scenarios {
       ("--top 10 --lies 1", "y y n n n n 4", "top_10_lies_1.txt"),
       ("--top 1,000", "n n n n n n n n y n n y y n n y n n y y ", "top_1000_lies_3.txt"),
       ("--lies 0", "n n n n n n n n n n n n n n n n n n n n ", "top_1000000_lies_0.txt"),
+      ("--top 100 --lies 2", "y y n n y n n n n n n n y ", "or_more_top_100_lies_2.txt"),
+      ("", "n y n y q", "or_more_quit.txt"),
+      ("--top 1,000 --lies 0", "y y y y y y y y y ", "or_more_top_1000_lies_0.txt"),
+      ("--top 10 --lies 2", "y y n n n n y y 10", "or_more_top_10_lies_2.txt"),
+      ("--top 100 --lies 1", "y y n n n n n n n n n 12", "or_more_top_100_lies_1.txt"),
+      (
+        "",
+        "y y y y y n n n n y y y n n n y y n n n y n y y n y y y y y y y ",
+        "or_more_default.txt",
+      ),
     )
 
     (_, screen) = screens.first_where(((name, _)) => name == file) else panic("no such screen")
