@@ -40,6 +40,10 @@ pub fn play<E>(rules: Rules, ask: fn(Question, Candidates) -> Bool fails E) -> V
     every range in question.ranges { range.last <= rules.top }
   }
 
+  claim before put_question(question, candidates, _) {
+    is_open_just_when_due(rules, candidates.transcript, question)
+  }
+
   // Only the player can stop a game short of its verdict.
   claim fails == (put_question failed _)
   claim if succeeds {
@@ -117,6 +121,17 @@ pub spec fn holds_even_share(rules: Rules, transcript: [Answer], question: Quest
   inside == share or every lies in 0..=3 { inside[lies] == census[lies] - share[lies] }
 }
 
+// A range is open just when it holds the highest survivor and a lower one. Any other range ends at
+// a survivor.
+spec fn is_open_just_when_due(rules: Rules, transcript: [Answer], question: Question) -> Bool {
+  standing = survivors(rules, transcript)
+  every range in question.ranges {
+    standing.has(range.first)
+      and range.is_open(rules.top) == (range.first < standing[standing.size - 1] <= range.last)
+      and (range.is_open(rules.top) or standing.has(range.last))
+  }
+}
+
 // Returns a question that splits the weight evenly, in as few ranges as that share allows. A range
 // may span numbers that have been dropped, since it no longer matters what's said about them.
 pub fn next_question(candidates: Candidates) -> Question {
@@ -131,6 +146,7 @@ pub fn next_question(candidates: Candidates) -> Question {
 
   claim result.is_in_order()
   claim every range in result.ranges { range.last <= candidates.rules.top }
+  claim is_open_just_when_due(candidates.rules, candidates.transcript, result)
   claim never panics except ["deep recursion"]
   claim terminates
 
@@ -148,6 +164,21 @@ pub fn next_question(candidates: Candidates) -> Question {
 // take in the dropped numbers above it too, and an appeal may be for one of them. So the range has
 // to go on to the top, or she could call a true answer false.
 fn open_last_range(edit question: Question, candidates: Candidates) {
+  spec standing = survivors(candidates.rules, candidates.transcript)
+  proved require question.is_in_order()
+  proved require every range in question.ranges {
+    standing.has(range.first) and standing.has(range.last)
+  }
+
+  // No number that still stands has its answer changed, so the game goes on as it would have.
+  claim every number in standing { question.has(number) == (old question).has(number) }
+  claim is_open_just_when_due(candidates.rules, candidates.transcript, question)
+  claim question.is_in_order() and question.ranges.size == (old question).ranges.size
+  claim every range in question.ranges { range.last <= candidates.rules.top }
+  claim never panics
+
+  proof runs_list_the_survivors(candidates)
+  proof survivors_are_in_order(candidates.rules, candidates.transcript)
   highest_run = candidates.runs.last() else return
   edit range = question.ranges.last() else return
   if range.size() > 1 and range.last == highest_run.range.last { range.last = candidates.rules.top }
@@ -193,7 +224,7 @@ fn question_between(runs: [Run], cuts: [Int]) -> Question {
   proved require every cut in cuts { 0 <= cut <= numbers.size }
   claim every rank, number in numbers { result.has(number) == (side_of(cuts, rank) == 1) }
   claim result.is_in_order() and result.ranges.size == cuts.size / 2
-  claim every range in result.ranges { numbers.has(range.last) }
+  claim every range in result.ranges { numbers.has(range.first) and numbers.has(range.last) }
   claim never panics
 
   ranges = List.filled_by(cuts.size / 2, i => Range {
