@@ -3,9 +3,9 @@
 ## Open questions
 - "Or more" was to change only the wording. But may an appeal list other answers than it used to?
   With `--top 10 --lies 0`, a player who has 9 says no to "6 or more", and then yes to "4 or more".
-  That yes was false of "from 4 to 5", and is true now. Here rules 3, 6 and 7 come first, so an appeal
-  judges each answer by the words that were asked. This only matters to a number that had already
-  fallen, and was above all that stood.
+  That yes was false of "from 4 to 5", and is true now. Here rules 3, 6 and 7 come first, so an
+  appeal judges each answer by the words that were asked. This only matters to a number that had
+  already fallen, and was above all that stood.
 
 ## Rules that must always hold
 These hold in each of the 24 games. The top is the game's `--top`, and K is its `--lies`.

@@ -13,6 +13,16 @@ Answer `y` or `n`, or `q` to leave. A question has one or two ranges, and rarely
         187,501 to 437,500
         687,501 to 937,500
 
+A range of several numbers leaves out its upper end if no higher number still stands:
+
+    Question 5 (937,500 numbers still stand)
+    Is your number any of these?
+        250,001 to 593,750
+        875,001 or more
+
+"Or more" takes in every number up to the top, even one that she has ruled out. When she quotes a
+question later, it has the form that she asked it in.
+
 For a shorter game, choose the top number and the lies. `--top` may have all of its commas or none.
 
     tmp/sphinx --top 100 --lies 1
@@ -62,6 +72,9 @@ These hold in each of the 24 games, whatever you answer. K is the number of lies
   read after writing it. No yes or no is lost, and nothing else counts as one.
 - No question at all could split the survivors' weight more evenly than the one that she asks. Its
   ranges go from low to high, don't overlap, and never go above the top.
+- A range is open-ended just when it holds the highest number that still stands and a lower one, and
+  it then goes on to the top. Every other range ends at a number that still stands. Opening a range
+  doesn't change the true answer for any number that stands. Showing it as "or more" is only tested.
 - The exit code is 2 if a read or a write of standard input or output fails, and 1 if the input ends
   before the verdict. Once self-play's report is written, it's 0 if the tally has every game as won,
   and otherwise 1.
@@ -84,8 +97,9 @@ Where those proofs stop:
 - That the search for cuts, which recurses once for each block of survivors, never has more than 21
   blocks. The same walk covers every game.
 - That the screen is true. In each game, a simulated player reads it and keeps notes, and checks
-  each question's number, the count that still stands, each remark, the verdict and the appeal
-  against those. Six sample games, in src/screens/, are compared word for word.
+  each question's number, the form of its ranges, the count that still stands, each remark, the
+  verdict and the appeal against those. Twelve sample games, in src/screens/, are compared word for
+  word.
 - That no strategy could promise fewer questions. A test searches all of them, for each game.
 - Reading `--top` and `--lies` from the command line: that each allowed value is accepted, and that
   any other is refused with its message. It's proved that once the values have been read, a game
