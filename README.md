@@ -57,36 +57,36 @@ To watch her play against simulated liars, at tens of thousands of games a secon
 | src/proofs/ | Has the longer proofs, none of which runs in a game |
 
 ## What's proved
-These hold in each of the 24 games, whatever you answer. K is the number of lies that it allows.
-- A number from 1 to the top that contradicts at most K answers is never eliminated.
-- The ranges agree with checking each number against the transcript. They hold just the numbers that
-  contradict at most K answers, each of them once and with its exact count. Her count of the
-  numbers that still stand is exact too.
-- She gets to a verdict within her promise, as soon as one number is left, and writes it out. Only
-  a `q`, or the input or the output giving out, can stop her. Nothing that you type can make her
-  panic.
-- The number that she names is the only one that contradicts at most K answers. So it's yours, if
-  you lied at most K times.
-- The answers that she calls false are exactly those that are false of that number.
-- The transcript has just the questions that she put to you, in order, each with the reply that she
-  read after writing it. No yes or no is lost, and nothing else counts as one.
-- No question at all could split the survivors' weight more evenly than the one that she asks. Its
-  ranges go from low to high, don't overlap, and never go above the top.
-- A range is open-ended just when it holds the highest number that still stands and a lower one, and
-  it then goes on to the top. Every other range ends at a number that still stands. Opening a range
-  doesn't change the true answer for any number that stands. Showing it as "or more" is only tested.
-- The exit code is 2 if a read or a write of standard input or output fails, and 1 if the input ends
-  before the verdict. Once self-play's report is written, it's 0 if the tally has every game as won,
-  and otherwise 1.
+These hold in each of the 24 games, whatever you answer. In a game that allows K lies, a number from
+1 to the top *stands* while it contradicts at most K of your answers.
+- She never rules out a number that stands.
+- Her bookkeeping agrees with checking each number against your answers. It has just the numbers
+  that stand, each of them once and with its exact count of lies. Her total of them is exact too.
+- She gives her verdict as soon as one number is left, and within the questions that she promised.
+  Only a `q`, or the input or the output giving out, can stop her. No reply can make her crash.
+- The number that she names is the only one that stands. So it's yours, unless you lied too often.
+- The answers that her verdict calls false are exactly those that are false of that number.
+- She records just the questions that she put to you, in order, each with the reply that you then
+  gave. No yes or no is lost, and nothing else counts as one.
+- No question could split the weight more evenly than the one that she asks. A standing number's
+  weight is how many ways its unused lies could fall among the questions that are left.
+- A question's ranges go from low to high, don't overlap, and never go above the top.
+- A range is open-ended ("or more") just when it holds the highest standing number and a lower one.
+  Every other range ends at a number that stands. Leaving the end open doesn't change the true
+  answer for any number that stands.
+- The exit code is 2 if reading the input or writing the output fails, and 1 if the input ends before
+  the verdict. After self-play's report, it's 0 if every game was scored as won, and otherwise 1.
 
 Where those proofs stop:
-- That her promise is kept and that no split is more even rest on a list of the 1,240 states that a
-  game can reach. Each build checks that list and fails if it's wrong, and the check is proved.
-- They end at the text. Turning the rules, a question or a verdict into words, and a typed line into
-  a yes, a no or a `q`, is only tested.
+- It's proved that she keeps her promise, and that no game takes over 33 questions. That each game's
+  promise is the figure in the table above is only tested.
+- Her promise and her even splits rest on a list of the 1,240 states that a game can reach. Each
+  build checks that list and fails if it's wrong, and the check is proved.
+- They end at the text. Putting the rules, a question, a verdict or an appeal into words is only
+  tested, "or more" included. So is reading a typed line as a yes, a no or a `q`.
 - They don't cover running out of memory or stack. A line of input may be of any length, and she
   keeps all of it in memory.
-- In self-play her side of the game has the same proofs, but the liars and the tally may still panic.
+- In self-play her side of the game has the same proofs, but the liars and scoring may still crash.
 - They rely on the claims of Stet's own libraries.
 
 ## What's only tested
@@ -102,8 +102,7 @@ Where those proofs stop:
   word.
 - That no strategy could promise fewer questions. A test searches all of them, for each game.
 - Reading `--top` and `--lies` from the command line: that each allowed value is accepted, and that
-  any other is refused with its message. It's proved that once the values have been read, a game
-  only starts if all of them spell its top and its lies.
+  any other is refused with its message. It's proved that she then plays the game that was read.
 - Reading the number in an appeal, commas and all.
 - The exit codes after a verdict, a `q` and a bad command line.
 - The greeting, the liars' secrets and tactics, and self-play's scoring, report and speed.
