@@ -1,11 +1,7 @@
 # Notes
 
 ## Open questions
-- "Or more" was to change only the wording. But may an appeal list other answers than it used to?
-  With `--top 10 --lies 0`, a player who has 9 says no to "6 or more", and then yes to "4 or more".
-  That yes was false of "from 4 to 5", and is true now. Here rules 3, 6 and 7 come first, so an
-  appeal judges each answer by the words that were asked. This only matters to a number that had
-  already fallen, and was above all that stood.
+None.
 
 ## Rules that must always hold
 These hold in each of the 24 games. The top is the game's `--top`, and K is its `--lies`.
@@ -49,6 +45,8 @@ These hold in each of the 24 games. The top is the game's `--top`, and K is its 
   of it, and how many she allows. An empty line, y, n or q ends the program instead.
 - That number goes from 1 to the top, and may have all of its commas, as in 271,828, or none.
   Otherwise it's asked for again.
+- An appeal judges each answer by the words that were asked, "or more" included, even for a number
+  that had already fallen.
 - In self-play the liars take turns, and `--games` counts the games of all of them, 6,000 by default.
   The seed is random unless it's given, and is printed so that a run can be repeated.
 - Every liar draws from all of 1 to the top, and lies at most K times. The random one spreads its
