@@ -494,6 +494,16 @@ test "the owner's sample games, word for word" with scenarios {
         "y y y y y n n n n y y y n n n y y n n n y n y y n y y y y y y y ",
         "or_more_default.txt",
       ),
+      ("--top 10 --lies 0", "n y y y 9", "yes_top_10_lies_0.txt"),
+      (
+        "",
+        "n n y y y n n n n y y y n y n y y n n n n y n y y y y y y n n n n YES 271,828",
+        "yes_default.txt",
+      ),
+      ("--top 100 --lies 1", "n y y y y n y y y n wrong 101 y 66", "yes_after_other_lines.txt"),
+      ("--top 10 --lies 0", "y y y y y y y y y", "yes_to_everything.txt"),
+      ("--top 10 --lies 1", "y y n n n y yes 11 Y 3", "yes_twice.txt"),
+      ("--top 100 --lies 0", "n y y n y n n y n 3", "yes_then_no.txt"),
     )
 
     (_, screen) = screens.first_where(((name, _)) => name == file) else panic("no such screen")
