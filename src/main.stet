@@ -88,8 +88,32 @@ fn ask_person(remark: Str, question: Question, candidates: Candidates) -> Bool {
   read_answer()
 }
 
+spec fn yeses_read() -> Int {
+  io.read_stdin_line.calls.count(call => {
+    call.result is some(some(line)) and voice.parse_reply(line) == :yes
+  })
+}
+
+// The player has no appeal to make, or says yes to everything.
+spec fn has_dropped_appeal() -> Bool {
+  yeses_read() >= 2
+    or io.read_stdin_line returned none
+    or any io.read_stdin_line(_) returned some(line) {
+      line.trim().is_empty() or voice.parse_reply(line) is some(:no) | some(:quit)
+    }
+}
+
 // It's easy to misread a range, and so to tell a lie too many without knowing it.
 fn hear_appeal(verdict: Verdict) {
+  // An appeal is never lost: she answers the number that was typed, unless the player drops it.
+  claim if succeeds and not has_dropped_appeal() {
+    last io.read_stdin_line returned some(line)
+      and voice.parse_number(line, verdict.rules.top) is some(number)
+      and io.write_stdout(voice.answer_appeal(verdict, number)) returned _
+  }
+
+  // Once it's dropped she reads no more, so `yes | sphinx` isn't asked for a number forever.
+  claim before io.read_stdin_line(_) { not has_dropped_appeal() }
   claim if has_io_failed() { fails io.Error }
 
   io.write_stdout(voice.invite_appeal)

@@ -346,6 +346,61 @@ test "an appeal asks again once for each line that isn't a number" with scenario
   })
 }
 
+// What a player might type after she has named 1, in a game whose top is 10.
+type AppealLine = yes | muddled | drops | agrees
+
+const appeal_lines: List<(Text, AppealLine)> = [
+  ("y", :yes),
+  ("Y", :yes),
+  ("yes", :yes),
+  (" YeS ", :yes),
+  ("wrong", :muddled),
+  ("y y", :muddled),
+  ("11", :muddled),
+  ("", :drops),
+  ("No", :drops),
+  ("q", :drops),
+  ("1", :agrees),
+]
+
+// All that she should write after the appeal's first prompt.
+fn appeal_screen(lines: [AppealLine]) -> Text {
+  again = "Give me a whole number from 1 to 10, or press Enter.\n> "
+  for at, line in lines {
+    if line is :agrees { return "{again.repeat(at)}\nThat is what I said.\n" }
+    if line is :drops or (line is :yes and lines[..at].has(:yes)) { return again.repeat(at) }
+  }
+
+  again.repeat(lines.size)
+}
+
+type AppealPick = Int where 0 <= it < appeal_lines.size
+
+test "after the verdict, she asks again until she has a number or the appeal is dropped" (
+  picks: List<AppealPick>,
+) with scenarios {
+  with_tool(() => {
+    typed = picks.map(pick => "{appeal_lines[pick].0}\n").join("")
+    played = run_command("--top 10 --lies 0", input: "n\n".repeat(4) + typed)
+    (_, some(appeal)) = played.stdout.cut_text("{voice.invite_appeal}> ") else panic("no appeal")
+    expect appeal == appeal_screen(picks.map(pick => appeal_lines[pick].1))
+    expect played.exit_code == 0 and played.stderr == ""
+  })
+}
+
+// The input stays open, so it isn't its end that stops her.
+test "in each game, a player who only says yes is asked again once, and then it ends"
+    with scenarios {
+  with_tool(() => {
+    rules = each(all_rules)
+    sphinx = start_game(rules)
+    sphinx.type_text("y\n".repeat(100))
+    expect sphinx.wait_for_exit(1s) == 0
+    again = "Give me a whole number from 1 to {rules.top.with_commas()}, or press Enter.\n> "
+    expect sphinx.stdout().ends_with("{voice.invite_appeal}> {again}")
+  })
+}
+
 test "a reply that isn't understood doesn't count as an answer" with scenarios {
   with_tool(() => {
     plain = run_command("", input: "y\n".repeat(33))
