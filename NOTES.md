@@ -14,6 +14,8 @@ These hold in each of the 24 games. The top is the game's `--top`, and K is its 
 6. I can read a question at a glance, and it means what it says. It has at most three ranges, and
    none goes above the top.
 7. Nothing that she says is untrue of the game that I chose.
+8. One yes after the verdict never costs me my appeal.
+9. If I reply y to everything forever, the program still ends.
 
 ## Other rules
 - `--top` is 10, 100, 1,000, 10,000, 100,000 or 1,000,000, with all of its commas or none. `--lies`
@@ -42,9 +44,12 @@ These hold in each of the 24 games. The top is the game's `--top`, and K is its 
 - She makes one remark a turn at most, and an accusation comes first.
 - The verdict only says that a lie was kept for the road if one was.
 - After the verdict the player may give their real number, and is shown the answers that were false
-  of it, and how many she allows. An empty line, y, n or q ends the program instead.
+  of it, and how many she allows. An empty line, a no, a quit or the end of the input ends the
+  program instead.
 - That number goes from 1 to the top, and may have all of its commas, as in 271,828, or none.
   Otherwise it's asked for again.
+- At the first yes after the verdict, the number is asked for again too. A second yes, whatever came
+  between, ends the program without a word.
 - An appeal judges each answer by the words that were asked, "or more" included, even for a number
   that had already fallen.
 - In self-play the liars take turns, and `--games` counts the games of all of them, 6,000 by default.

@@ -117,10 +117,15 @@ fn hear_appeal(verdict: Verdict) {
   claim if has_io_failed() { fails io.Error }
 
   io.write_stdout(voice.invite_appeal)
+  var has_said_yes = false
   while read_line() is some(line) and not line.trim().is_empty() {
-    // A spare y or n ends it too, so that `yes | sphinx` isn't asked for a number forever.
-    if voice.parse_reply(line) is not none { return }
-    if voice.parse_number(line, verdict.rules.top) is some(number) {
+    invariant yeses_read() == Int(has_said_yes)
+
+    if voice.parse_reply(line) is some(reply) {
+      // The first yes may mean that she's wrong, so she still asks for the number.
+      if reply is not :yes or has_said_yes { return }
+      has_said_yes = true
+    } else if voice.parse_number(line, verdict.rules.top) is some(number) {
       io.write_stdout(voice.answer_appeal(verdict, number))
       return
     }

@@ -329,10 +329,10 @@ test "she gives the rules before the first question" with scenarios {
 test "an appeal may be dropped, or may agree with the verdict" with scenarios {
   with_tool(() => {
     honest_about_1 = "n\n".repeat(28)
-    dropped =
-      run_command("", input: honest_about_1 + each("", "\n1\n", "q\n1\n", "y\n1\n", "n\n1\n"))
+    dropped = run_command("", input: honest_about_1 + each("", "\n1\n", "q\n1\n", "n\n1\n"))
     expect dropped.exit_code == 0 and dropped.stdout.ends_with("{voice.invite_appeal}> ")
-    expect run_command("", input: honest_about_1 + "1\n").stdout.ends_with("That is what I said.\n")
+    agreed = run_command("", input: honest_about_1 + each("1\n", "y\n1\n"))
+    expect agreed.stdout.ends_with("That is what I said.\n")
   })
 }
 
@@ -405,7 +405,7 @@ test "a reply that isn't understood doesn't count as an answer" with scenarios {
   with_tool(() => {
     plain = run_command("", input: "y\n".repeat(33))
     asked = plain.stdout.count("Is your number")
-    muddled = run_command("", input: "maybe\n\ny\n".repeat(asked))
+    muddled = run_command("", input: "maybe\n\ny\n".repeat(asked) + "y\n".repeat(33 - asked))
     expect plain.exit_code == 0 and muddled.exit_code == 0
     expect muddled.stdout.replace("> {voice.not_understood}", "") == plain.stdout
   })
