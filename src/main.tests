@@ -520,10 +520,16 @@ test "a bad top or number of lies is refused before a game starts" with scenario
   })
 }
 
-test "the help lists the top and the lies" with scenarios {
+test "the help gives the values and defaults of the top and the lies, and no more" with scenarios {
   with_tool(() => {
-    help = run_command(each("--help", "self-play --help"))
-    expect help.exit_code == 0 and help.stdout.contains(each("--top N", "--lies K"))
+    help = run_command(each("--help", "-h", "help", "self-play --help", "help self-play"))
+    (option, about) = each(
+      ("--top N", "the highest number: 10, 100, 1,000, 10,000, 100,000 or 1,000,000 (the default)"),
+      ("--lies K", "how many lies are allowed: 0, 1, 2 or 3 (the default)"),
+    )
+
+    expect help.exit_code == 0
+    expect help.stdout.cut_text(option).1?.cut('\n').0.trim() == about
   })
 }
 
