@@ -533,6 +533,33 @@ test "the help gives the values and defaults of the top and the lies, and no mor
   })
 }
 
+// The numbers and the choices that a line of the help names.
+fn offered_values(line: Str) -> List<Text> {
+  (about, choices) = line.cut_text("one of")
+  words = about.words().filter(word => word.bytes.any(byte => byte.is_digit()))
+    + (choices else "").words().list()
+  words.map(word => "{word.trim_chars(ascii_set("(),"))}")
+}
+
+test "she accepts each value and each repeat that the help offers" with scenarios {
+  with_tool(() => {
+    command = each("", "self-play --games 1")
+    help = run_command("{command} --help").stdout
+    lines = help.lines().filter(line => line.starts_with("  --"))
+    expect not lines.is_empty()
+    for line in lines {
+      (option, _) = line.trim().cut(' ')
+      var offers = offered_values(line).map(value => "{option} {value}")
+      expect offers.is_empty() == (option == "--seed")
+      if line.contains("repeated") { offers.push(offers.join(" ")) }
+      for offer in offers {
+        played = run_command("{command} {offer}", input: "q\n")
+        expect played.stderr == "" and played.exit_code == 0
+      }
+    }
+  })
+}
+
 const screens = embed "screens/"
 
 // Each space in `typed` ends a line, so one at the end leaves an empty line for the appeal.
