@@ -21,8 +21,10 @@ These hold in each of the 24 games. The top is the game's `--top`, and K is its 
 - `--top` is 10, 100, 1,000, 10,000, 100,000 or 1,000,000, with all of its commas or none. `--lies`
   is 0, 1, 2 or 3. Any other value, even +1 or 010, is a bad command line, and the message names the
   option and what it allows. Both may come before or after `self-play`.
-- Two different values of `--top` or of `--lies` are refused. A repeated `--games`, `--liar` or
-  `--seed` takes its last.
+- Two different values of `--top` or of `--lies` are refused, and the same value twice is accepted.
+  A repeated `--games`, `--liar` or `--seed` takes its last.
+- Both helps list the values and defaults of `--top` and `--lies`, and neither says that they can be
+  repeated.
 - Her promise is the fewest questions that any strategy could promise for that top and those lies.
 - Numbers start at 1. After a lie too many, she names the one number that fits, and hears an appeal.
 - A line of input may be of any length.

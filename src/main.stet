@@ -218,7 +218,12 @@ fn run() -> u8 {
   // The help is written here, so that a failure to write it has the same exit code as any other.
   options = cli.read<Options>("sphinx", prints_help: false) catch e {
     if e.reason is not :help { return cli.report(e) }
-    for line in e.help { io.write_stdout("{line}\n") }
+
+    // cli says this of every List, but ours are only lists so that a second value can be refused.
+    for line in e.help {
+      io.write_stdout("{line}\n".replace(" (can be repeated)", ""))
+    }
+
     return 0
   }
 
