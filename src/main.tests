@@ -459,6 +459,18 @@ test "self-play takes a count, a liar and a seed" with scenarios {
   })
 }
 
+test "a count of games may have all of its commas" with scenarios {
+  with_tool(() => {
+    (typed, games) = each(("1,000", 1000), ("12,345", 12_345))
+    played = run_command("self-play --top 10 --lies 0 --games {typed} --seed 1")
+    rules = Rules { top: 10, lies: 0 }
+    expect played.stderr == "" and played.exit_code == 0
+    expect played.stdout.starts_with(
+      self_play.report(rules, self_play.run(rules, Tactic.all, games, 1))
+    )
+  })
+}
+
 test "self-play takes the last of a repeated count, liar or seed" with scenarios {
   with_tool(() => {
     played =
