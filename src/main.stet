@@ -25,12 +25,10 @@ type Command =
   | self_play(SelfPlay)  // watch the sphinx play against simulated liars
 
 data SelfPlay {
-  games: Games = 6000,  // how many games to play
-  liar: Tactic?,        // play against this liar only
-  seed: u64?,           // repeat the games of an earlier run
+  games: Text = "6000",  // how many games to play (at least 1)
+  liar: Tactic?,         // play against this liar only
+  seed: u64?,            // repeat the games of an earlier run
 }
-
-type Games = Int where it >= 1
 
 Options is cli.Cli { top as "--top N", lies as "--lies K", command as "COMMAND" }
 SelfPlay is cli.Cli { games as "--games N", liar as "--liar", seed as "--seed N" }
@@ -192,14 +190,18 @@ fn play_with_person(rules: Rules) {
 
 // Returns the exit code.
 fn play_with_liars(rules: Rules, options: SelfPlay) -> u8 {
+  games = self_play.parse_games(options.games) catch e {
+    return cli.report(cli.invalid("sphinx", e.message))
+  }
+
   seed = options.seed else u64(Random.below(1_000_000_000))
   tactics: List<Tactic> = if options.liar is some(tactic) { [tactic] } else { Tactic.all }
   start = Clock.monotonic()
-  outcomes = self_play.run(rules, tactics, options.games, seed)
+  outcomes = self_play.run(rules, tactics, games, seed)
   seconds = (Clock.monotonic() - start).float_seconds()
   io.write_stdout(self_play.report(rules, outcomes))
   io.write_stdout("That took {seconds.to_fixed(2)} seconds, with --seed {seed}.\n")
-  if self_play.total(outcomes).won == options.games { return 0 }
+  if self_play.total(outcomes).won == games { return 0 }
   io.report(1, "sphinx: a verdict was wrong")
 }
 

@@ -471,10 +471,45 @@ test "a count of games may have all of its commas" with scenarios {
   })
 }
 
+test "a count of games with no comma may have a plus or leading zeros" with scenarios {
+  with_tool(() => {
+    typed = each("+7", "007")
+    expect run_command("self-play --games {typed}").stdout.contains("in 7 of 7 games.")
+  })
+}
+
+test "a bad count of games is refused, and so is a seed with commas" with scenarios {
+  with_tool(() => {
+    (option, message) = each(
+      ("--games 0", "--games must be at least 1"),
+      ("--games -1", "--games must be at least 1"),
+      ("--games 1e3", "--games has to be an integer"),
+      ("--games=", "--games has to be an integer"),
+      ("--games 9223372036854775808", "--games is out of range"),
+      ("--seed 1,000", "--seed has to be an integer"),
+    )
+
+    refused = run_command("self-play {option}")
+    expect refused.exit_code == 2 and refused.stdout == ""
+    expect refused.stderr == "sphinx: {message} (see --help)\n"
+  })
+}
+
+test "a count of games with a comma out of place is refused" with scenarios {
+  with_tool(() => {
+    typed = each("1,00", "1000,000", ",100", "100,", "0,100", "01,000", "+1,000", "1,,000", ",")
+    refused = run_command("self-play --games {typed}")
+    expect refused.exit_code == 2 and refused.stdout == ""
+    expect refused.stderr == "sphinx: --games has to be an integer (see --help)\n"
+  })
+}
+
 test "self-play takes the last of a repeated count, liar or seed" with scenarios {
   with_tool(() => {
-    played =
-      run_command("self-play --games 3 --liar eager --seed 4 --games 20 --liar cunning --seed 5")
+    first = each("3", "1,000", "1,00", "none")
+    played = run_command(
+      "self-play --games {first} --liar eager --seed 4 --games 20 --liar cunning --seed 5"
+    )
     expect played.exit_code == 0
     expect played.stdout.starts_with(
       self_play.report(Rules {}, self_play.run(Rules {}, [:cunning], 20, 5))
@@ -523,6 +558,7 @@ test "a bad top or number of lies is refused before a game starts" with scenario
       ("--lies -1", bad_lies),
       ("self-play --top 100 --lies 4", bad_lies),
       ("--top 10 self-play --top 100", "--top was given two different values"),
+      ("self-play --top 10 --top 100", "--top was given two different values"),
       ("--lies 1 --lies 2", "--lies was given two different values"),
     )
 
