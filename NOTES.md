@@ -16,13 +16,14 @@ These hold in each of the 24 games. The top is the game's `--top`, and K is its 
 7. Nothing that she says is untrue of the game that I chose.
 8. One yes after the verdict never costs me my appeal.
 9. If I reply y to everything forever, the program still ends.
+10. Any count of games that her report writes can be given back to `--games` just as she wrote it.
 
 ## Other rules
 - `--top` is 10, 100, 1,000, 10,000, 100,000 or 1,000,000, with all of its commas or none. `--lies`
   is 0, 1, 2 or 3. Any other value, even +1 or 010, is a bad command line, and the message names the
   option and what it allows. Both may come before or after `self-play`.
 - Two different values of `--top` or of `--lies` are refused, and the same value twice is accepted.
-  A repeated `--games`, `--liar` or `--seed` takes its last.
+  A repeated `--games`, `--liar` or `--seed` takes its last, and the earlier ones aren't checked.
 - Both helps list the values and defaults of `--top` and `--lies`, and neither says that they can be
   repeated.
 - Her promise is the fewest questions that any strategy could promise for that top and those lies.
@@ -56,6 +57,8 @@ These hold in each of the 24 games. The top is the game's `--top`, and K is its 
   that had already fallen.
 - In self-play the liars take turns, and `--games` counts the games of all of them, 6,000 by default.
   The seed is random unless it's given, and is printed so that a run can be repeated.
+- `--games` is at least 1, and may have all of its commas or none. A comma anywhere else is a bad
+  command line. Without commas it may be written as +7 or 007. `--seed` takes no commas.
 - Every liar draws from all of 1 to the top, and lies at most K times. The random one spreads its
   lies over this game's promise, and the decoy poses as 1 when its number is the top.
 - Self-play's report says which game was played, unless it's the default.

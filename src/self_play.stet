@@ -1,4 +1,6 @@
 // Plays many games against simulated liars, on all cores, and checks every verdict.
+part proofs/self_play
+
 import parallel
 import random
 import ./game { Verdict }
@@ -28,10 +30,17 @@ pub fn parse_games(word: Str) -> Games {
     word == decimal_with_commas(result) or word.to_int() == result
   }
 
-  number = word.parse_int() catch e {
+  prove every games: Games {
+    if word == decimal_with_commas(games) { parsed_int(word.replace(",", "")) == games }
+  } by {
+    reads_back_without_commas(games)
+  }
+
+  number = word.replace(",", "").parse_int() catch e {
     fail if e is :too_large { BadCount.too_large } else { BadCount.malformed }
   }
 
+  if word.has(',') and word != number.with_commas() { fail BadCount.malformed }
   Games.of(number) else fail BadCount.too_few
 }
 
