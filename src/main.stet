@@ -172,6 +172,11 @@ fn play_with_person(rules: Rules) {
     has_shown_verdict() and last game.play returned verdict and appealed == verdict
   }
 
+  // Every verdict can be appealed.
+  claim if succeeds {
+    hear_appeal returned _ or read_answer failed Unfinished.walked_away
+  }
+
   // Nothing else can read a reply, and so lose it.
   claim never uses Stdin except [ask_person, hear_appeal]
 
@@ -190,6 +195,11 @@ fn play_with_person(rules: Rules) {
 
 // Returns the exit code.
 fn play_with_liars(rules: Rules, options: SelfPlay) -> u8 {
+  // It asks for as many games as were typed.
+  claim before self_play.run(_, _, asked, _) {
+    last self_play.parse_games(options.games) returned typed and typed == asked
+  }
+
   games = self_play.parse_games(options.games) catch e {
     return cli.report(cli.invalid("sphinx", e.message))
   }
