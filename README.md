@@ -23,6 +23,10 @@ A range of several numbers leaves out its upper end if no higher number still st
 "Or more" takes in every number up to the top, even one that she has ruled out. When she quotes a
 question later, it has the form that she asked it in.
 
+If you think that her verdict is wrong, type your number, and she shows where you slipped. If you
+type `y` there, she asks for the number again. A second `y` ends the program, and so does an empty
+line, an `n` or a `q`.
+
 For a shorter game, choose the top number and the lies. `--top` may have all of its commas or none.
 
     tmp/sphinx --top 100 --lies 1
@@ -41,8 +45,10 @@ These are the 24 games, with the most questions that she promises in each:
 To watch her play against simulated liars, at tens of thousands of games a second on four cores:
 
     tmp/sphinx self-play
-    tmp/sphinx self-play --games 100000 --liar cunning --seed 7
+    tmp/sphinx self-play --games 100,000 --liar cunning --seed 7
     tmp/sphinx self-play --top 1,000 --lies 2
+
+`--games` may have all of its commas or none, and `--seed` takes none.
 
 ## How it works
 | File | What it does |
@@ -68,6 +74,11 @@ These hold in each of the 24 games, whatever you answer. In a game that allows K
 - The answers that her verdict calls false are exactly those that are false of that number.
 - She records just the questions that she put to you, in order, each with the reply that you then
   gave. No yes or no is lost, and nothing else counts as one.
+- One yes after the verdict never costs you your appeal. Unless reading or writing fails, she listens
+  until she has answered a number of yours, or you drop the appeal. Only an empty line, a no, a `q`,
+  a second yes or the end of the input drops it, and she then reads no more.
+- Any count from 1 up that fits in a signed 64-bit integer is read as itself for `--games`, with all
+  of its commas or none. A value with a comma anywhere else is refused.
 - No question could split the weight more evenly than the one that she asks. A standing number's
   weight is how many ways its unused lies could fall among the questions that are left.
 - A question's ranges go from low to high, don't overlap, and never go above the top.
@@ -98,11 +109,15 @@ Where those proofs stop:
   blocks. The same walk covers every game.
 - That the screen is true. In each game, a simulated player reads it and keeps notes, and checks
   each question's number, the form of its ranges, the count that still stands, each remark, the
-  verdict and the appeal against those. Twelve sample games, in src/screens/, are compared word for
-  word.
+  verdict and the appeal against those. Eighteen sample games, in src/screens/, are compared word
+  for word.
 - That no strategy could promise fewer questions. A test searches all of them, for each game.
 - Reading `--top` and `--lies` from the command line: that each allowed value is accepted, and that
   any other is refused with its message. It's proved that she then plays the game that was read.
-- Reading the number in an appeal, commas and all.
+- Finding the last `--games` on the command line, and that the report writes its counts in the form
+  that `--games` takes.
+- That she accepts each value and each repeat that the help offers.
+- Reading the number in an appeal, commas and all, and what she says when she asks for it again.
+- That the whole program ends, in each game, if you reply `y` to everything.
 - The exit codes after a verdict, a `q` and a bad command line.
 - The greeting, the liars' secrets and tactics, and self-play's scoring, report and speed.
