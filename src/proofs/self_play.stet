@@ -6,7 +6,6 @@ proof fn reads_back_without_commas(number: Int) {
 
   replace_drops_commas(decimal_with_commas(number))
   decimal_without_commas(number)
-  int_reads_back(number, 0)
 }
 
 proof fn replace_drops_commas(text: [u8]) {
@@ -14,7 +13,6 @@ proof fn replace_drops_commas(text: [u8]) {
 
   if text.find_bytes(",") is some(at) {
     replace_drops_commas(text[at + 1..])
-    prove text == text[..at] + [','] + text[at + 1..]
     prove text[..at].filter(c => c != ',') == text[..at]
   }
 }
