@@ -2,6 +2,7 @@
 import server/scenarios { HostProcess, becomes_true, run_command, start_command }
 import ./question { Number }
 import ./rules { all_rules }
+import ./voice
 
 fn with_tool(scene: fn()) { scenarios.run(main, autostart: false, scene) }
 
