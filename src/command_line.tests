@@ -1,0 +1,170 @@
+// The options, their refusals and the help.
+import server/scenarios { run_command }
+import ./liar { Tactic }
+import ./main { with_tool }
+import ./rules { Rules }
+import ./self_play
+
+test "self-play takes a count, a liar and a seed" with scenarios {
+  with_tool(() => {
+    played = run_command("self-play --games 20 --liar cunning --seed 5")
+    expect played.exit_code == 0
+    expect played.stdout.starts_with(
+      self_play.report(Rules {}, self_play.run(Rules {}, [:cunning], 20, 5))
+    )
+    expect played.stdout.ends_with("with --seed 5.\n")
+
+    expect run_command("self-play --games 1").stdout.contains("in 1 of 1 game.")
+    expect run_command("self-play --games 0").exit_code == 2
+    expect run_command("self-play --liar nobody").exit_code == 2
+  })
+}
+
+test "a count of games may have all of its commas" with scenarios {
+  with_tool(() => {
+    (typed, games) = each(("1,000", 1000), ("12,345", 12_345))
+    played = run_command("self-play --top 10 --lies 0 --games {typed} --seed 1")
+    rules = Rules { top: 10, lies: 0 }
+    expect played.stderr == "" and played.exit_code == 0
+    expect played.stdout.starts_with(
+      self_play.report(rules, self_play.run(rules, Tactic.all, games, 1))
+    )
+  })
+}
+
+test "a count of games with no comma may have a plus or leading zeros" with scenarios {
+  with_tool(() => {
+    typed = each("+7", "007")
+    expect run_command("self-play --games {typed}").stdout.contains("in 7 of 7 games.")
+  })
+}
+
+test "a bad count of games is refused, and so is a seed with commas" with scenarios {
+  with_tool(() => {
+    (option, message) = each(
+      ("--games 0", "--games must be at least 1"),
+      ("--games -1", "--games must be at least 1"),
+      ("--games 1e3", "--games has to be an integer"),
+      ("--games=", "--games has to be an integer"),
+      ("--games 9223372036854775808", "--games is out of range"),
+      ("--seed 1,000", "--seed has to be an integer"),
+    )
+
+    refused = run_command("self-play {option}")
+    expect refused.exit_code == 2 and refused.stdout == ""
+    expect refused.stderr == "sphinx: {message} (see --help)\n"
+  })
+}
+
+test "a count of games with a comma out of place is refused" with scenarios {
+  with_tool(() => {
+    typed = each("1,00", "1000,000", ",100", "100,", "0,100", "01,000", "+1,000", "1,,000", ",")
+    refused = run_command("self-play --games {typed}")
+    expect refused.exit_code == 2 and refused.stdout == ""
+    expect refused.stderr == "sphinx: --games has to be an integer (see --help)\n"
+  })
+}
+
+test "self-play takes the last of a repeated count, liar or seed" with scenarios {
+  with_tool(() => {
+    first = each("3", "1,000", "1,00", "none")
+    played = run_command(
+      "self-play --games {first} --liar eager --seed 4 --games 20 --liar cunning --seed 5"
+    )
+    expect played.exit_code == 0
+    expect played.stdout.starts_with(
+      self_play.report(Rules {}, self_play.run(Rules {}, [:cunning], 20, 5))
+    )
+    expect played.stdout.ends_with("with --seed 5.\n")
+  })
+}
+
+test "self-play draws a new seed each time, and sets every liar to play" with scenarios {
+  with_tool(() => {
+    first = run_command("self-play --games 6").stdout
+    second = run_command("self-play --games 6").stdout
+    expect first.cut_text("--seed ").1 != second.cut_text("--seed ").1
+    seed = first.cut_text("--seed ").1?.trim_suffix(".\n").to_u64() else panic("no seed")
+    expect first.starts_with(
+      self_play.report(Rules {}, self_play.run(Rules {}, Tactic.all, 6, seed))
+    )
+  })
+}
+
+test "self-play takes the top and the lies, before its name or after it" with scenarios {
+  with_tool(() => {
+    command = each(
+      "self-play --top 1,000 --lies 1",
+      "--top 1000 --lies 1 self-play",
+      "--lies=1 self-play --top=1000",
+    )
+
+    played = run_command("{command} --games 20 --seed 5")
+    rules = Rules { top: 1000, lies: 1 }
+    expect played.exit_code == 0
+    expect played.stdout.starts_with(
+      self_play.report(rules, self_play.run(rules, Tactic.all, 20, 5))
+    )
+  })
+}
+
+test "a bad top or number of lies is refused before a game starts" with scenarios {
+  with_tool(() => {
+    bad_top = "--top has to be 10, 100, 1,000, 10,000, 100,000 or 1,000,000"
+    bad_lies = "--lies has to be 0, 1, 2 or 3"
+    (command, message) = each(
+      ("--top 500", bad_top),
+      ("--top -x", bad_top),
+      ("--top 500 self-play --top 100", bad_top),
+      ("--lies -1", bad_lies),
+      ("self-play --top 100 --lies 4", bad_lies),
+      ("--top 10 self-play --top 100", "--top was given two different values"),
+      ("self-play --top 10 --top 100", "--top was given two different values"),
+      ("--lies 1 --lies 2", "--lies was given two different values"),
+    )
+
+    refused = run_command(command)
+    expect refused.exit_code == 2 and refused.stdout == ""
+    expect refused.stderr == "sphinx: {message} (see --help)\n"
+  })
+}
+
+test "the help gives the values and defaults of the top and the lies, and no more" with scenarios {
+  with_tool(() => {
+    help = run_command(each("--help", "-h", "help", "self-play --help", "help self-play"))
+    (option, about) = each(
+      ("--top N", "the highest number: 10, 100, 1,000, 10,000, 100,000 or 1,000,000 (the default)"),
+      ("--lies K", "how many lies are allowed: 0, 1, 2 or 3 (the default)"),
+    )
+
+    expect help.exit_code == 0
+    expect help.stdout.cut_text(option).1?.cut('\n').0.trim() == about
+  })
+}
+
+// The numbers and the choices that a line of the help names.
+fn offered_values(line: Str) -> List<Text> {
+  (about, choices) = line.cut_text("one of")
+  words = about.words().filter(word => word.bytes.any(byte => byte.is_digit()))
+    + (choices else "").words().list()
+  words.map(word => "{word.trim_chars(ascii_set("(),"))}")
+}
+
+test "she accepts each value and each repeat that the help offers" with scenarios {
+  with_tool(() => {
+    command = each("", "self-play --games 1")
+    help = run_command("{command} --help").stdout
+    lines = help.lines().filter(line => line.starts_with("  --"))
+    expect not lines.is_empty()
+    for line in lines {
+      (option, _) = line.trim().cut(' ')
+      var offers = offered_values(line).map(value => "{option} {value}")
+      expect offers.is_empty() == (option == "--seed")
+      if line.contains("repeated") { offers.push(offers.join(" ")) }
+      for offer in offers {
+        played = run_command("{command} {offer}", input: "q\n")
+        expect played.stderr == "" and played.exit_code == 0
+      }
+    }
+  })
+}
