@@ -1,10 +1,33 @@
 // What happens after the verdict.
-import server/scenarios { run_command, start_command }
+import server/scenarios { HostProcess, run_command, start_command }
 import ./main { with_tool }
-import ./player { Played, called_false, count_false, false_notes, play_to_verdict, start_game }
+import ./player {
+  Note, Played, called_false, count_false, false_notes, play_to_verdict, start_game,
+}
 import ./question { Number }
-import ./rules { all_rules }
+import ./rules { Rules, all_rules }
 import ./voice
+
+fn asking_again(top: Int) -> Text {
+  "Give me a whole number from 1 to {top.with_commas()}, or press Enter.\n> "
+}
+
+// An appeal above the top is asked for again, and one for a number that she didn't name takes too
+// many lies. conversation.tests ends each of its 24 games with this, to save playing them twice.
+pub fn check_failed_appeal(sphinx: HostProcess, rules: Rules, notes: [Note], claimed: Int) {
+  screen = sphinx.stdout()
+  sphinx.type_text("{rules.top + 1}\n{claimed}\n")
+  expect sphinx.wait_for_exit(1s) == 0
+  lies = count_false(notes, claimed)
+  times: Text = if lies == 1 { "once" } else { "{lies} times" }
+  allowed = ["none", "one", "two", "three"][rules.lies]
+  expect lies > rules.lies
+  expect sphinx.stdout()
+    == screen
+      + asking_again(rules.top)
+      + "\nThen you lied {times}, and the sphinx allows {allowed}:\n"
+      + "{false_notes(notes, claimed)}\nShe eats you.\n"
+}
 
 test "a player who lied four times is shown all four" with scenarios {
   with_tool(() => {
@@ -66,27 +89,7 @@ test "an appeal with a digit missing after its comma is asked for again" with sc
   })
 }
 
-test "an appeal may be dropped, or may agree with the verdict" with scenarios {
-  with_tool(() => {
-    honest_about_1 = "n\n".repeat(28)
-    dropped = run_command("", input: honest_about_1 + each("", "\n1\n", "q\n1\n", "n\n1\n"))
-    expect dropped.exit_code == 0 and dropped.stdout.ends_with("{voice.invite_appeal}> ")
-    agreed = run_command("", input: honest_about_1 + each("1\n", "y\n1\n"))
-    expect agreed.stdout.ends_with("That is what I said.\n")
-  })
-}
-
-test "an appeal asks again once for each line that isn't a number" with scenarios {
-  with_tool(() => {
-    muddled = each(1, 2)
-    played = run_command("", input: "n\n".repeat(28) + "none\n".repeat(muddled) + "1\n")
-    again = "Give me a whole number from 1 to 1,000,000, or press Enter.\n> ".repeat(muddled)
-    expect played.exit_code == 0
-    expect played.stdout.ends_with("{voice.invite_appeal}> {again}\nThat is what I said.\n")
-  })
-}
-
-// What a player might type after she has named 1, in a game whose top is 10.
+// What a player might type after she has named 1.
 type AppealLine = yes | muddled | drops | agrees
 
 const appeal_lines: List<(Text, AppealLine)> = [
@@ -95,17 +98,19 @@ const appeal_lines: List<(Text, AppealLine)> = [
   ("yes", :yes),
   (" YeS ", :yes),
   ("wrong", :muddled),
+  ("none", :muddled),
   ("y y", :muddled),
-  ("11", :muddled),
+  ("11", :muddled),  // This one is only for a top of 10.
   ("", :drops),
+  ("n", :drops),
   ("No", :drops),
   ("q", :drops),
   ("1", :agrees),
 ]
 
 // All that she should write after the appeal's first prompt.
-fn appeal_screen(lines: [AppealLine]) -> Text {
-  again = "Give me a whole number from 1 to 10, or press Enter.\n> "
+fn appeal_screen(top: Int, lines: [AppealLine]) -> Text {
+  again = asking_again(top)
   for at, line in lines {
     if line is :agrees { return "{again.repeat(at)}\nThat is what I said.\n" }
     if line is :drops or (line is :yes and lines[..at].has(:yes)) { return again.repeat(at) }
@@ -114,18 +119,34 @@ fn appeal_screen(lines: [AppealLine]) -> Text {
   again.repeat(lines.size)
 }
 
+// In each of these games, she names 1 after this many noes.
+table Game | options: Str        | top: Int  | noes: Int {
+  smallest | "--top 10 --lies 0" | 10        | 4
+  largest  | ""                  | 1_000_000 | 28
+}
+
+fn check_appeal(game: Game, typed: [Text]) {
+  meanings = Map.of_pairs(appeal_lines)
+  input = "n\n".repeat(game.noes) + typed.map(line => "{line}\n").join("")
+  played = run_command(game.options, input: input)
+  (_, some(appeal)) = played.stdout.cut_text("{voice.invite_appeal}> ") else panic("no appeal")
+  expect appeal
+    == appeal_screen(game.top, typed.map(line => meanings.get(line) else panic("an unknown line")))
+  expect played.exit_code == 0 and played.stderr == ""
+}
+
 type AppealPick = Int where 0 <= it < appeal_lines.size
 
 test "after the verdict, she asks again until she has a number or the appeal is dropped" (
   picks: List<AppealPick>,
 ) with scenarios {
-  with_tool(() => {
-    typed = picks.map(pick => "{appeal_lines[pick].0}\n").join("")
-    played = run_command("--top 10 --lies 0", input: "n\n".repeat(4) + typed)
-    (_, some(appeal)) = played.stdout.cut_text("{voice.invite_appeal}> ") else panic("no appeal")
-    expect appeal == appeal_screen(picks.map(pick => appeal_lines[pick].1))
-    expect played.exit_code == 0 and played.stderr == ""
-  })
+  with_tool(() => check_appeal(:smallest, picks.map(pick => appeal_lines[pick].0)))
+}
+
+test "an appeal goes the same way in the default game" with scenarios {
+  dropped: List<List<Text>> = [[], ["", "1"], ["q", "1"], ["n", "1"]]
+  agreed: List<List<Text>> = [["1"], ["y", "1"], ["none", "1"], ["none", "none", "1"]]
+  with_tool(() => check_appeal(:largest, each(dropped + agreed)))
 }
 
 // The input stays open, so it isn't its end that stops her.
@@ -136,7 +157,6 @@ test "in each game, a player who only says yes is asked again once, and then it 
     sphinx = start_game(rules)
     sphinx.type_text("y\n".repeat(100))
     expect sphinx.wait_for_exit(1s) == 0
-    again = "Give me a whole number from 1 to {rules.top.with_commas()}, or press Enter.\n> "
-    expect sphinx.stdout().ends_with("{voice.invite_appeal}> {again}")
+    expect sphinx.stdout().ends_with("{voice.invite_appeal}> {asking_again(rules.top)}")
   })
 }

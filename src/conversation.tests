@@ -1,7 +1,8 @@
 // What a player reads, from the greeting to the verdict. What follows is in appeal.tests.
 import server/scenarios { run_command, start_command }
+import ./appeal { check_failed_appeal }
 import ./main { with_tool }
-import ./player { Played, called_false, count_false, false_notes, play_to_verdict, start_game }
+import ./player { Played, called_false, false_notes, play_to_verdict, start_game }
 import ./question { Number }
 import ./rules { all_rules }
 
@@ -56,20 +57,7 @@ test "in each game, a player is told their number and their lies, and nothing un
       expect called_false(screen) == told
       expect screen.contains("kept one lie for the road") == (told.size == 2 and rules.lies == 3)
       expect screen.ends_with("{false_notes(notes, secret)}{voice.invite_appeal}> ")
-
-      // An appeal above the top is asked for again, and any other number takes too many lies.
-      claimed = secret % rules.top + 1
-      sphinx.type_text("{rules.top + 1}\n{claimed}\n")
-      expect sphinx.wait_for_exit(1s) == 0
-      lies = count_false(notes, claimed)
-      times: Text = if lies == 1 { "once" } else { "{lies} times" }
-      allowed = ["none", "one", "two", "three"][rules.lies]
-      expect lies > rules.lies
-      expect sphinx.stdout()
-        == screen
-          + "Give me a whole number from 1 to {rules.top.with_commas()}, or press Enter.\n> "
-          + "\nThen you lied {times}, and the sphinx allows {allowed}:\n"
-          + "{false_notes(notes, claimed)}\nShe eats you.\n"
+      check_failed_appeal(sphinx, rules, notes, secret % rules.top + 1)
     }
   })
 }
