@@ -1,18 +1,28 @@
 // The options, their refusals and the help.
-import server/scenarios { run_command }
+import server/scenarios { CommandResult, run_command }
 import ./liar { Tactic }
 import ./main { with_tool }
 import ./rules { Rules }
 import ./self_play
 
+// The command played just these games, and reported them.
+fn check_report(played: CommandResult, rules: Rules, tactics: [Tactic], games: Int, seed: u64) {
+  expect played.stderr == "" and played.exit_code == 0
+  outcomes = self_play.run(rules, tactics, games, seed)
+  expect played.stdout.starts_with(self_play.report(rules, outcomes))
+  expect played.stdout.ends_with("with --seed {seed}.\n")
+}
+
+fn check_refusal(command: Str, message: Str) {
+  refused = run_command(command)
+  expect refused.exit_code == 2 and refused.stdout == ""
+  expect refused.stderr == "sphinx: {message} (see --help)\n"
+}
+
 test "self-play takes a count, a liar and a seed" with scenarios {
   with_tool(() => {
     played = run_command("self-play --games 20 --liar cunning --seed 5")
-    expect played.exit_code == 0
-    expect played.stdout.starts_with(
-      self_play.report(Rules {}, self_play.run(Rules {}, [:cunning], 20, 5))
-    )
-    expect played.stdout.ends_with("with --seed 5.\n")
+    check_report(played, Rules {}, [:cunning], 20, 5)
 
     expect run_command("self-play --games 1").stdout.contains("in 1 of 1 game.")
     expect run_command("self-play --games 0").exit_code == 2
@@ -24,11 +34,7 @@ test "a count of games may have all of its commas" with scenarios {
   with_tool(() => {
     (typed, games) = each(("1,000", 1000), ("12,345", 12_345))
     played = run_command("self-play --top 10 --lies 0 --games {typed} --seed 1")
-    rules = Rules { top: 10, lies: 0 }
-    expect played.stderr == "" and played.exit_code == 0
-    expect played.stdout.starts_with(
-      self_play.report(rules, self_play.run(rules, Tactic.all, games, 1))
-    )
+    check_report(played, Rules { top: 10, lies: 0 }, Tactic.all, games, 1)
   })
 }
 
@@ -47,21 +53,18 @@ test "a bad count of games is refused, and so is a seed with commas" with scenar
       ("--games 1e3", "--games has to be an integer"),
       ("--games=", "--games has to be an integer"),
       ("--games 9223372036854775808", "--games is out of range"),
+      ("--games 9,223,372,036,854,775,808", "--games is out of range"),
       ("--seed 1,000", "--seed has to be an integer"),
     )
 
-    refused = run_command("self-play {option}")
-    expect refused.exit_code == 2 and refused.stdout == ""
-    expect refused.stderr == "sphinx: {message} (see --help)\n"
+    check_refusal("self-play {option}", message)
   })
 }
 
 test "a count of games with a comma out of place is refused" with scenarios {
   with_tool(() => {
     typed = each("1,00", "1000,000", ",100", "100,", "0,100", "01,000", "+1,000", "1,,000", ",")
-    refused = run_command("self-play --games {typed}")
-    expect refused.exit_code == 2 and refused.stdout == ""
-    expect refused.stderr == "sphinx: --games has to be an integer (see --help)\n"
+    check_refusal("self-play --games {typed}", "--games has to be an integer")
   })
 }
 
@@ -71,23 +74,17 @@ test "self-play takes the last of a repeated count, liar or seed" with scenarios
     played = run_command(
       "self-play --games {first} --liar eager --seed 4 --games 20 --liar cunning --seed 5"
     )
-    expect played.exit_code == 0
-    expect played.stdout.starts_with(
-      self_play.report(Rules {}, self_play.run(Rules {}, [:cunning], 20, 5))
-    )
-    expect played.stdout.ends_with("with --seed 5.\n")
+    check_report(played, Rules {}, [:cunning], 20, 5)
   })
 }
 
 test "self-play draws a new seed each time, and sets every liar to play" with scenarios {
   with_tool(() => {
-    first = run_command("self-play --games 6").stdout
-    second = run_command("self-play --games 6").stdout
-    expect first.cut_text("--seed ").1 != second.cut_text("--seed ").1
-    seed = first.cut_text("--seed ").1?.trim_suffix(".\n").to_u64() else panic("no seed")
-    expect first.starts_with(
-      self_play.report(Rules {}, self_play.run(Rules {}, Tactic.all, 6, seed))
-    )
+    first = run_command("self-play --games 6")
+    second = run_command("self-play --games 6")
+    expect first.stdout.cut_text("--seed ").1 != second.stdout.cut_text("--seed ").1
+    seed = first.stdout.cut_text("--seed ").1?.trim_suffix(".\n").to_u64() else panic("no seed")
+    check_report(first, Rules {}, Tactic.all, 6, seed)
   })
 }
 
@@ -100,11 +97,7 @@ test "self-play takes the top and the lies, before its name or after it" with sc
     )
 
     played = run_command("{command} --games 20 --seed 5")
-    rules = Rules { top: 1000, lies: 1 }
-    expect played.exit_code == 0
-    expect played.stdout.starts_with(
-      self_play.report(rules, self_play.run(rules, Tactic.all, 20, 5))
-    )
+    check_report(played, Rules { top: 1000, lies: 1 }, Tactic.all, 20, 5)
   })
 }
 
@@ -114,6 +107,7 @@ test "a bad top or number of lies is refused before a game starts" with scenario
     bad_lies = "--lies has to be 0, 1, 2 or 3"
     (command, message) = each(
       ("--top 500", bad_top),
+      ("--top 010", bad_top),
       ("--top -x", bad_top),
       ("--top 500 self-play --top 100", bad_top),
       ("--lies -1", bad_lies),
@@ -123,9 +117,7 @@ test "a bad top or number of lies is refused before a game starts" with scenario
       ("--lies 1 --lies 2", "--lies was given two different values"),
     )
 
-    refused = run_command(command)
-    expect refused.exit_code == 2 and refused.stdout == ""
-    expect refused.stderr == "sphinx: {message} (see --help)\n"
+    check_refusal(command, message)
   })
 }
 
