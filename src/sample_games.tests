@@ -4,40 +4,100 @@ import ./main { with_tool }
 
 const screens = embed "screens/"
 
-// Each space in `typed` ends a line, so one at the end leaves an empty line for the appeal.
-test "the owner's sample games, word for word" with scenarios {
-  with_tool(() => {
-    (command, typed, file) = each(
-      ("--top 100 --lies 1", "n y y n n y y n n y ", "top_100_lies_1.txt"),
-      ("--lies 0 --top 10", "y y n 11 7", "top_10_lies_0.txt"),
-      ("--top 100 --lies 2", "n y y y y n n y y n y n n y 101 64", "top_100_lies_2.txt"),
-      ("--top 10 --lies 1", "y y n n n n 4", "top_10_lies_1.txt"),
-      ("--top 1,000", "n n n n n n n n y n n y y n n y n n y y ", "top_1000_lies_3.txt"),
-      ("--lies 0", "n n n n n n n n n n n n n n n n n n n n ", "top_1000000_lies_0.txt"),
-      ("--top 100 --lies 2", "y y n n y n n n n n n n y ", "or_more_top_100_lies_2.txt"),
-      ("", "n y n y q", "or_more_quit.txt"),
-      ("--top 1,000 --lies 0", "y y y y y y y y y ", "or_more_top_1000_lies_0.txt"),
-      ("--top 10 --lies 2", "y y n n n n y y 10", "or_more_top_10_lies_2.txt"),
-      ("--top 100 --lies 1", "y y n n n n n n n n n 12", "or_more_top_100_lies_1.txt"),
-      (
-        "",
-        "y y y y y n n n n y y y n n n y y n n n y n y y n y y y y y y y ",
-        "or_more_default.txt",
-      ),
-      ("--top 10 --lies 0", "n y y y 9", "yes_top_10_lies_0.txt"),
-      (
-        "",
-        "n n y y y n n n n y y y n y n y y n n n n y n y y y y y y n n n n YES 271,828",
-        "yes_default.txt",
-      ),
-      ("--top 100 --lies 1", "n y y y y n y y y n wrong 101 y 66", "yes_after_other_lines.txt"),
-      ("--top 10 --lies 0", "y y y y y y y y y", "yes_to_everything.txt"),
-      ("--top 10 --lies 1", "y y n n n y yes 11 Y 3", "yes_twice.txt"),
-      ("--top 100 --lies 0", "n y y n y n n y n 3", "yes_then_no.txt"),
-    )
+fn screen(name: Str) -> Text {
+  (_, bytes) = screens.first_where(((file, _)) => file == name) else panic("no such screen")
+  bytes.utf8_lossy()
+}
 
-    (_, screen) = screens.first_where(((name, _)) => name == file) else panic("no such screen")
-    played = run_command(command, input: typed.replace(" ", "\n") + "\n")
-    expect played.exit_code == 0 and played.stdout == screen.utf8_lossy()
+// Types each letter of `answers` on a line of its own, and then each line of `then`.
+fn check_game(name: Str, options: Str, answers: Str, then: [Text]) {
+  lines = answers.char_list().map(letter => "{letter}\n") + then.map(line => "{line}\n")
+  with_tool(() => {
+    played = run_command(options, input: lines.join(""))
+    expect played.exit_code == 0 and played.stdout == screen(name)
   })
+}
+
+test "a player who only says no is thinking of 1" with scenarios {
+  check_game("honest_about_1.txt", "--lies 0", "nnnnnnnnnnnnnnnnnnnn", then: [""])
+}
+
+test "a player who only says yes is thinking of the top" with scenarios {
+  check_game("honest_about_the_top.txt", "--top 1,000 --lies 0", "yyyyyyyyy", then: [""])
+}
+
+test "she catches the one lie that she allows" with scenarios {
+  check_game("one_lie_caught.txt", "--top 100 --lies 1", "nyynnyynny", then: [""])
+}
+
+test "she catches two lies, and quotes \"or more\" as she asked it" with scenarios {
+  check_game("two_lies_caught.txt", "--top 100 --lies 2", "yynnynnnnnnny", then: [""])
+}
+
+test "she catches three lies about the top" with scenarios {
+  check_game("three_lies_about_the_top.txt", "--top 1,000", "nnnnnnnnynnyynnynnyy", then: [""])
+}
+
+test "she catches three lies in the default game" with scenarios {
+  check_game("three_lies_in_the_default_game.txt", "", "yyyyynnnnyyynnnyynnnynyynyyyyyyy", then: [
+    "",
+  ])
+}
+
+test "the player walks away at the fifth question" with scenarios {
+  check_game("walks_away.txt", "", "nyny", then: ["q"])
+}
+
+test "an appeal gives the number that she named" with scenarios {
+  check_game("appeal_agrees.txt", "--top 10 --lies 2", "yynnnnyy", then: ["10"])
+}
+
+test "an appeal is above the top, and then agrees with her" with scenarios {
+  check_game("appeal_too_high_then_agrees.txt", "--top 100 --lies 2", "nyyyynnyynynny", then: [
+    "101", "64",
+  ])
+}
+
+test "an appeal is above the top, and then takes a lie too many" with scenarios {
+  check_game("appeal_too_high_then_fails.txt", "--lies 0 --top 10", "yyn", then: ["11", "7"])
+}
+
+test "an appeal fails on two open ranges" with scenarios {
+  check_game("appeal_quotes_open_ranges.txt", "--top 10 --lies 1", "yynnnn", then: ["4"])
+}
+
+test "an appeal fails on an open range and a closed one" with scenarios {
+  check_game("appeal_quotes_a_closed_range.txt", "--top 100 --lies 1", "yynnnnnnnnn", then: ["12"])
+}
+
+test "a yes after the verdict doesn't lose the appeal" with scenarios {
+  check_game("appeal_after_a_yes.txt", "--top 10 --lies 0", "nyy", then: ["y", "9"])
+}
+
+test "a player who lied four times says YES, and then appeals" with scenarios {
+  check_game("appeal_shows_a_fourth_lie.txt", "", "nnyyynnnnyyynynyynnnnynyyyyyynnnn", then: [
+    "YES", "271,828",
+  ])
+}
+
+test "a first yes doesn't lose the appeal after other lines either" with scenarios {
+  check_game("appeal_after_muddle_and_a_yes.txt", "--top 100 --lies 1", "nyyyynyyyn", then: [
+    "wrong", "101", "y", "66",
+  ])
+}
+
+test "a no after a yes drops the appeal" with scenarios {
+  check_game("appeal_dropped_by_a_no.txt", "--top 100 --lies 0", "nyynynn", then: ["y", "n", "3"])
+}
+
+test "a second yes drops the appeal, whatever came between" with scenarios {
+  check_game("appeal_dropped_by_a_second_yes.txt", "--top 10 --lies 1", "yynnny", then: [
+    "yes", "11", "Y", "3",
+  ])
+}
+
+test "the program ends for a player who says yes to everything" with scenarios {
+  check_game("ends_despite_endless_yeses.txt", "--top 10 --lies 0", "yyy", then: [
+    "y", "y", "y", "y", "y", "y",
+  ])
 }
