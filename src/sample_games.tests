@@ -44,8 +44,26 @@ test "she catches three lies in the default game" with scenarios {
   ])
 }
 
+test "the verdict quotes a question that has three ranges" with scenarios {
+  check_game("three_ranges_quoted.txt", "", "nynnnnynyyynnnyyyynnyynnynyynnyy", then: [])
+}
+
 test "the player walks away at the fifth question" with scenarios {
   check_game("walks_away.txt", "", "nyny", then: ["q"])
+}
+
+test "a reply may have capitals and spaces, and any other is asked for again" with scenarios {
+  check_game("untidy_replies.txt", "--top 1000 --top 1,000 --lies=1", "", then: [
+    "Yes\r", "maybe", "", " N ", "QUIT",
+  ])
+}
+
+test "a last line with no end is an answer, and then the input has ended" with scenarios {
+  with_tool(() => {
+    played = run_command("--top 10 --lies 0", input: "n\ny")
+    expect played.exit_code == 1 and played.stderr.contains("ended")
+    expect played.stdout == screen("input_ends_early.txt")
+  })
 }
 
 test "an appeal gives the number that she named" with scenarios {
@@ -68,6 +86,18 @@ test "an appeal fails on two open ranges" with scenarios {
 
 test "an appeal fails on an open range and a closed one" with scenarios {
   check_game("appeal_quotes_a_closed_range.txt", "--top 100 --lies 1", "yynnnnnnnnn", then: ["12"])
+}
+
+test "an appeal may have a plus, but not a minus or a comma out of place" with scenarios {
+  check_game("appeal_with_a_plus.txt", "--top 10 --lies 0", "nyn", then: [
+    "8,", "0,008", "-8", "+8",
+  ])
+}
+
+test "an appeal may have leading zeros" with scenarios {
+  check_game("appeal_with_leading_zeros.txt", "--top 10,000", "nynynnynnnyyynnynynyyny", then: [
+    "001066",
+  ])
 }
 
 test "a yes after the verdict doesn't lose the appeal" with scenarios {

@@ -1,0 +1,34 @@
+The sphinx opens one eye.
+
+Think of a whole number from 1 to 10, traveler, and keep it to yourself.
+I will ask 4 questions at most. You may not lie to me.
+
+Answer y or n, or q to walk away. A range includes both of its ends.
+
+Question 1 (10 numbers still stand)
+Is your number 6 or more?
+> 
+Somewhere in the desert, the first numbers sink into the sand.
+
+Question 2 (5 numbers still stand)
+Is your number 4 or more?
+> 
+Question 3 (2 numbers still stand)
+Is your number 5?
+> 
+The sphinx opens her other eye.
+
+Your number is 4.
+You never lied. How rare, and how dull.
+
+If you say that I am wrong, tell me your number. If not, press Enter.
+> Give me a whole number from 1 to 10, or press Enter.
+> Give me a whole number from 1 to 10, or press Enter.
+> Give me a whole number from 1 to 10, or press Enter.
+> 
+Then you lied once, and the sphinx allows none:
+
+  Question 1: is it 6 or more?
+  You said no.
+
+She eats you.
