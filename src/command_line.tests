@@ -1,9 +1,8 @@
 // The options, their refusals and the help.
 import server/scenarios { CommandResult, run_command }
-import ./liar { Tactic }
 import ./main { with_tool }
-import ./rules { Rules }
-import ./self_play
+import ./rules { all_rules }
+import ./self_play { Outcome, Tally }
 
 // The command played just these games, and reported them.
 fn check_report(played: CommandResult, rules: Rules, tactics: [Tactic], games: Int, seed: u64) {
@@ -17,6 +16,52 @@ fn check_refusal(command: Str, message: Str) {
   refused = run_command(command)
   expect refused.exit_code == 2 and refused.stdout == ""
   expect refused.stderr == "sphinx: {message} (see --help)\n"
+}
+
+test "each game can be chosen, with all of its top's commas or none" {
+  rules = each(all_rules)
+  top = each("{rules.top}", rules.top.with_commas())
+  expect parse_rules([top], ["{rules.lies}"]) == rules
+  expect parse_rules([top], []) == Rules { top: rules.top }
+  expect parse_rules([], ["{rules.lies}"]) == Rules { lies: rules.lies }
+}
+
+test "any other top is refused" {
+  word: Text =
+    each("", "0", "1", "500", "10000000", "1,00", "1000,000", "10,", "010", "+10", " 10", "1e3")
+  expect parse_rules([word], []) fails :bad_top
+}
+
+test "any other number of lies is refused" {
+  word: Text = each("", "4", "-1", "-0", "+1", "01", "1.0", "one")
+  expect parse_rules([], [word]) fails :bad_lies
+}
+
+test "an option may be repeated only with the same value" {
+  expect parse_rules(["1000", "1,000"], ["2", "2"]) == Rules { top: 1000, lies: 2 }
+  expect parse_rules(["1000000", "10"], []) fails :two_tops
+  expect parse_rules([], ["1", "3"]) fails :two_lies
+  expect parse_rules(["500", "10"], []) fails :bad_top
+}
+
+test "a bad top or number of lies is refused before a game starts" with scenarios {
+  with_tool(() => {
+    bad_top = "--top has to be 10, 100, 1,000, 10,000, 100,000 or 1,000,000"
+    bad_lies = "--lies has to be 0, 1, 2 or 3"
+    (command, message) = each(
+      ("--top 500", bad_top),
+      ("--top 010", bad_top),
+      ("--top -x", bad_top),
+      ("--top 500 self-play --top 100", bad_top),
+      ("--lies -1", bad_lies),
+      ("self-play --top 100 --lies 4", bad_lies),
+      ("--top 10 self-play --top 100", "--top was given two different values"),
+      ("self-play --top 10 --top 100", "--top was given two different values"),
+      ("--lies 1 --lies 2", "--lies was given two different values"),
+    )
+
+    check_refusal(command, message)
+  })
 }
 
 test "self-play takes a count, a liar and a seed" with scenarios {
@@ -36,6 +81,15 @@ test "a count of games may have all of its commas" with scenarios {
     played = run_command("self-play --top 10 --lies 0 --games {typed} --seed 1")
     check_report(played, Rules { top: 10, lies: 0 }, Tactic.all, games, 1)
   })
+}
+
+test "any count of games in a report can be given back as it's written" (games: Games) {
+  written =
+    self_play.report(Rules {}, [Outcome { tactic: :eager, tally: Tally { games, won: games } }])
+
+  // The row and the last line each have the games played and the games won.
+  counts = written.words().filter(word => word[0] is '1'..='9')
+  expect counts.map(word => parse_games(word)) == [games, games, games, games]
 }
 
 test "a count of games with no comma may have a plus or leading zeros" with scenarios {
@@ -98,26 +152,6 @@ test "self-play takes the top and the lies, before its name or after it" with sc
 
     played = run_command("{command} --games 20 --seed 5")
     check_report(played, Rules { top: 1000, lies: 1 }, Tactic.all, 20, 5)
-  })
-}
-
-test "a bad top or number of lies is refused before a game starts" with scenarios {
-  with_tool(() => {
-    bad_top = "--top has to be 10, 100, 1,000, 10,000, 100,000 or 1,000,000"
-    bad_lies = "--lies has to be 0, 1, 2 or 3"
-    (command, message) = each(
-      ("--top 500", bad_top),
-      ("--top 010", bad_top),
-      ("--top -x", bad_top),
-      ("--top 500 self-play --top 100", bad_top),
-      ("--lies -1", bad_lies),
-      ("self-play --top 100 --lies 4", bad_lies),
-      ("--top 10 self-play --top 100", "--top was given two different values"),
-      ("self-play --top 10 --top 100", "--top was given two different values"),
-      ("--lies 1 --lies 2", "--lies was given two different values"),
-    )
-
-    check_refusal(command, message)
   })
 }
 

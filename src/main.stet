@@ -3,45 +3,14 @@
 // Finds the player's number by yes-or-no questions, in spite of up to three lies.
 import cli
 import io
+import ./command_line { SelfPlay }
 import ./conversation { Unfinished, has_io_failed, play_with_person }
-import ./liar { Tactic }
-import ./rules { Rules, parse_rules }
 import ./self_play
 
-// Think of a number up to a million. The sphinx will find it, even if you lie three times.
-data Options {
-  // the highest number: 10, 100, 1,000, 10,000, 100,000 or 1,000,000 (the default)
-  top: List<cli.AnyText>,
-  // how many lies are allowed: 0, 1, 2 or 3 (the default)
-  lies: List<cli.AnyText>,
-  command: Command?,
-}
-
-type Command =
-  | self_play(SelfPlay)  // watch the sphinx play against simulated liars
-
-data SelfPlay {
-  games: Text = "6000",  // how many games to play (at least 1)
-  liar: Tactic?,         // play against this liar only
-  seed: u64?,            // repeat the games of an earlier run
-}
-
-Options is cli.Cli { top as "--top N", lies as "--lies K", command as "COMMAND" }
-SelfPlay is cli.Cli { games as "--games N", liar as "--liar", seed as "--seed N" }
-
 // Returns the exit code.
-fn play_with_liars(rules: Rules, options: SelfPlay) -> u8 {
-  // It asks for as many games as were typed.
-  claim before self_play.run(_, _, asked, _) {
-    last self_play.parse_games(options.games) returned typed and typed == asked
-  }
-
-  games = self_play.parse_games(options.games) catch e {
-    return cli.report(cli.invalid("sphinx", e.message))
-  }
-
-  seed = options.seed else u64(Random.below(1_000_000_000))
-  tactics: List<Tactic> = if options.liar is some(tactic) { [tactic] } else { Tactic.all }
+fn play_with_liars(request: SelfPlay) -> u8 {
+  SelfPlay { rules, tactics, games, .. } = request
+  seed = request.seed else u64(Random.below(1_000_000_000))
   start = Clock.monotonic()
   outcomes = self_play.run(rules, tactics, games, seed)
   seconds = (Clock.monotonic() - start).float_seconds()
@@ -52,38 +21,28 @@ fn play_with_liars(rules: Rules, options: SelfPlay) -> u8 {
 }
 
 fn run() -> u8 {
-  // A command line with no command always starts a game, unless its --top or --lies is refused.
-  claim after cli.read<Options>(_) returned options {
-    options.command is not none or parse_rules failed _ or play_with_person called
+  // A request for a game always starts one.
+  claim after command_line.read returned :play(_) { play_with_person called }
+
+  // Either kind of play has just the rules that were chosen, and self-play has the count too.
+  claim before play_with_person(played) {
+    last command_line.read returned :play(chosen) and chosen == played
   }
 
-  // Neither kind of play starts with any rules but those that were chosen.
-  claim before play_with_person(played) { last parse_rules returned chosen and chosen == played }
-  claim before self_play.run(played, _, _, _) {
-    last parse_rules returned chosen and chosen == played
+  claim before self_play.run(played, _, games, _) {
+    last command_line.read returned :self_play(chosen)
+      and chosen.rules == played
+      and chosen.games == games
   }
 
-  // The help is written here, so that a failure to write it has the same exit code as any other.
-  options = cli.read<Options>("sphinx", prints_help: false) catch e {
-    if e.reason is not :help { return cli.report(e) }
-
-    // cli says this of every List, but ours are only lists so that a second value can be refused.
-    for line in e.help {
-      io.write_stdout("{line}\n".replace(" (can be repeated)", ""))
-    }
-
-    return 0
+  match command_line.read() {
+    :play(rules) => play_with_person(rules)
+    :self_play(request) => return play_with_liars(request)
+    // The help is written here, so that a failure to write it has the same exit code as any other.
+    :help(text) => io.write_stdout(text)
+    :refused(problem) => return cli.report(problem)
   }
 
-  rules = parse_rules(
-    options.top.map(word => word.text()),
-    options.lies.map(word => word.text()),
-  ) catch e {
-    return cli.report(cli.invalid("sphinx", e.message))
-  }
-
-  if options.command is some(:self_play(settings)) { return play_with_liars(rules, settings) }
-  play_with_person(rules)
   0
 }
 

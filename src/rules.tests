@@ -56,29 +56,3 @@ test "the search for a strategy finds one where there is one" {
   rules = Rules { top: 10, lies: each(0, 1, 2, 3) }
   expect has_a_strategy(rules, rules.promise())
 }
-
-test "each game can be chosen, with all of its top's commas or none" {
-  rules = each(all_rules)
-  top = each("{rules.top}", rules.top.with_commas())
-  expect parse_rules([top], ["{rules.lies}"]) == rules
-  expect parse_rules([top], []) == Rules { top: rules.top }
-  expect parse_rules([], ["{rules.lies}"]) == Rules { lies: rules.lies }
-}
-
-test "any other top is refused" {
-  word: Text =
-    each("", "0", "1", "500", "10000000", "1,00", "1000,000", "10,", "010", "+10", " 10", "1e3")
-  expect parse_rules([word], []) fails :top
-}
-
-test "any other number of lies is refused" {
-  word: Text = each("", "4", "-1", "-0", "+1", "01", "1.0", "one")
-  expect parse_rules([], [word]) fails :lies
-}
-
-test "an option may be repeated only with the same value" {
-  expect parse_rules(["1000", "1,000"], ["2", "2"]) == Rules { top: 1000, lies: 2 }
-  expect parse_rules(["1000000", "10"], []) fails :two_tops
-  expect parse_rules([], ["1", "3"]) fails :two_lies
-  expect parse_rules(["500", "10"], []) fails :top
-}

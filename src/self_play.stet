@@ -1,6 +1,4 @@
 // Plays many games against simulated liars, on all cores, and checks every verdict.
-part proofs/self_play
-
 import parallel
 import random
 import ./game { Verdict }
@@ -9,40 +7,6 @@ import ./rules { Rules }
 
 // The games are dealt into this many batches, so memory doesn't grow with their number.
 const batch_count = 64
-
-pub type Games = Int where it >= 1
-
-pub table BadCount | message: LogLine {
-  malformed        | "--games has to be an integer"
-  too_large        | "--games is out of range"
-  too_few          | "--games must be at least 1"
-}
-
-pub fn parse_games(word: Str) -> Games {
-  // A count can be given back just as the report writes it.
-  claim every games: Games {
-    if word == decimal_with_commas(games) { succeeds and result == games }
-  }
-
-  // Otherwise it has to be a plain integer.
-  claim if word.to_int() is some(games) and games >= 1 { succeeds and result == games }
-  claim if succeeds {
-    word == decimal_with_commas(result) or word.to_int() == result
-  }
-
-  prove every games: Games {
-    if word == decimal_with_commas(games) { parsed_int(word.replace(",", "")) == games }
-  } by {
-    reads_back_without_commas(games)
-  }
-
-  number = word.replace(",", "").parse_int() catch e {
-    fail if e is :too_large { BadCount.too_large } else { BadCount.malformed }
-  }
-
-  if word.has(',') and word != number.with_commas() { fail BadCount.malformed }
-  Games.of(number) else fail BadCount.too_few
-}
 
 pub data Tally {
   games: Int = 0,

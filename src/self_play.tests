@@ -90,11 +90,3 @@ test "the report says which game was played, unless it's the default" {
   expect report(rules, [])
     == "The game: a number from {expected} allowed.\n\n{report(Rules {}, [])}"
 }
-
-test "any count of games in a report can be given back as it's written" (games: Games) {
-  written = report(Rules {}, [Outcome { tactic: :eager, tally: Tally { games, won: games } }])
-
-  // The row and the last line each have the games played and the games won.
-  counts = written.words().filter(word => word[0] is '1'..='9')
-  expect counts.map(word => parse_games(word)) == [games, games, games, games]
-}

@@ -1,5 +1,5 @@
 // Why a count that's written with commas is read back as itself.
-part of self_play
+part of command_line
 
 proof fn reads_back_without_commas(number: Int) {
   claim parsed_int(decimal_with_commas(number).replace(",", "")) == number
