@@ -1,9 +1,8 @@
 // Reads the command line, and words its help and its refusals.
-part proofs/command_line
-
 import cli
 import ./liar { Tactic }
-import ./rules { Rules, tops }
+import ./numerals { spells }
+import ./rules { Lies, Rules, Top }
 
 // Think of a number up to a million. The sphinx will find it, even if you lie three times.
 data Options {
@@ -101,22 +100,21 @@ fn parse_rules(top_words: [Text], lies_words: [Text]) -> Rules {
 
   var rules = Rules {}
   for at, word in top_words {
-    top = tops.first_where(allowed => spells(word, allowed)) else fail Refusal.bad_top
+    number = numerals.parse_strictly(word) else fail Refusal.bad_top
+    top = Top.of(number) else fail Refusal.bad_top
     if at > 0 and top != rules.top { fail Refusal.two_tops }
     rules.top = top
   }
 
   for at, word in lies_words {
-    lies = [0, 1, 2, 3].first_where(allowed => spells(word, allowed)) else fail Refusal.bad_lies
+    number = numerals.parse_strictly(word) else fail Refusal.bad_lies
+    lies = Lies.of(number) else fail Refusal.bad_lies
     if at > 0 and lies != rules.lies { fail Refusal.two_lies }
     rules.lies = lies
   }
 
   rules
 }
-
-// A number is written with all of its commas or none.
-fn spells(word: Str, number: Int) -> Bool { word == "{number}" or word == number.with_commas() }
 
 fn parse_games(word: Str) -> Games {
   // A count can be given back just as the report writes it.
@@ -130,16 +128,9 @@ fn parse_games(word: Str) -> Games {
     word == decimal_with_commas(result) or word.to_int() == result
   }
 
-  prove every games: Games {
-    if word == decimal_with_commas(games) { parsed_int(word.replace(",", "")) == games }
-  } by {
-    reads_back_without_commas(games)
-  }
-
-  number = word.replace(",", "").parse_int() catch e {
+  number = numerals.parse(word) catch e {
     fail if e is :too_large { Refusal.games_overflow } else { Refusal.bad_games }
   }
 
-  if word.has(',') and word != number.with_commas() { fail Refusal.bad_games }
   Games.of(number) else fail Refusal.too_few_games
 }

@@ -1,6 +1,7 @@
 // All that the sphinx says to a player, and the replies that it understands.
 import ./candidates { Candidates }
 import ./game { Verdict }
+import ./numerals
 import ./question { Number, Question, Range }
 import ./rules { Lies, Rules }
 import ./transcript { false_answers }
@@ -17,15 +18,13 @@ pub fn parse_reply(line: [u8]) -> Reply? {
   }
 }
 
-// Commas are allowed where the sphinx would write them. Anywhere else, they mean that a digit was
-// lost, or that it isn't one whole number.
+// Reads the number in an appeal.
 pub fn parse_number(line: [u8], top: Number) -> Number? {
   claim if result is some(number) { number <= top }
 
   typed = try line.trim().utf8()
-  number = try Number.of(try typed.replace(",", "").to_int())
-  if typed.has(',') and typed != number.with_commas() { return none }
-  if number <= top { number } else { none }
+  number = numerals.parse(typed) catch _ { return none }
+  if 1 <= number <= top { number } else { none }
 }
 
 pub fn greeting(rules: Rules) -> Text {

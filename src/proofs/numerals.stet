@@ -1,5 +1,5 @@
-// Why a count that's written with commas is read back as itself.
-part of command_line
+// Why a number that's written with commas is read back as itself.
+part of numerals
 
 proof fn reads_back_without_commas(number: Int) {
   claim parsed_int(decimal_with_commas(number).replace(",", "")) == number
