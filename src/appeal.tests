@@ -20,8 +20,8 @@ pub fn check_failed_appeal(sphinx: HostProcess, rules: Rules, notes: [Note], cla
   expect sphinx.wait_for_exit(1s) == 0
   lies = count_false(notes, claimed)
   times: Text = if lies == 1 { "once" } else { "{lies} times" }
-  allowed = ["none", "one", "two", "three"][rules.lies]
-  expect lies > rules.lies
+  allowed = ["none", "one", "two", "three"][rules.lies_allowed]
+  expect lies > rules.lies_allowed
   expect sphinx.stdout()
     == screen
       + asking_again(rules.top)

@@ -6,7 +6,7 @@ import ./rules { Lies, Rules }
 import ./transcript { Answer, lies_about, survivors }
 
 // Neighboring numbers that each contradict the same number of answers.
-pub data Run { range: Range, lies: Lies }
+pub data Run { range: Range, contradictions: Lies }
 
 pub type Candidates {
   pub readonly rules: Rules,
@@ -16,16 +16,18 @@ pub type Candidates {
   // The runs agree with checking every number against the transcript.
   claim every run in @runs { is_counted(run, @transcript) and is_allowed(run, @rules) }
   claim every number in 1..=@rules.top {
-    if lies_about(@transcript, number) <= @rules.lies { covers(@runs, number) }
+    if lies_about(@transcript, number) <= @rules.lies_allowed { covers(@runs, number) }
   }
   claim is_in_order(@runs)
 
 spec fn is_counted(run: Run, transcript: [Answer]) -> Bool {
-  every number in run.range.first..=run.range.last { lies_about(transcript, number) == run.lies }
+  every number in run.range.first..=run.range.last {
+    lies_about(transcript, number) == run.contradictions
+  }
 }
 
 spec fn is_allowed(run: Run, rules: Rules) -> Bool {
-  run.range.last <= rules.top and run.lies <= rules.lies
+  run.range.last <= rules.top and run.contradictions <= rules.lies_allowed
 }
 
 pub spec fn covers(runs: [Run], number: Int) -> Bool {
@@ -41,7 +43,7 @@ spec fn is_in_order(runs: [Run]) -> Bool {
 pub fn Candidates.new(rules: Rules) -> Candidates {
   claim result.rules == rules and result.transcript.is_empty()
 
-  everything = Run { range: Range { first: 1, last: rules.top }, lies: 0 }
+  everything = Run { range: Range { first: 1, last: rules.top }, contradictions: 0 }
   runs: List<Run> = [everything]
   Candidates { rules, transcript: [], runs }
 }
@@ -60,11 +62,12 @@ pub fn Candidates.record(edit self, take answer: Answer) {
   var runs = List<Run>()
   runs.reserve(@runs.size + 2 * answer.question.ranges.size)
   for at, run in @runs {
-    invariant is_in_order(runs) and every kept in runs { kept.lies <= @rules.lies }
+    invariant is_in_order(runs)
+      and every kept in runs { kept.contradictions <= @rules.lies_allowed }
 
     // No number in the runs so far has been lost, unless it now has too many lies.
     invariant every number in 1..=@rules.top {
-      if covers(@runs[..at], number) and lies_about(after, number) <= @rules.lies {
+      if covers(@runs[..at], number) and lies_about(after, number) <= @rules.lies_allowed {
         covers(runs, number)
       }
     }
@@ -74,21 +77,27 @@ pub fn Candidates.record(edit self, take answer: Answer) {
       decreases run.range.last + 1 - first
       invariant run.range.first <= first <= run.range.last + 1
       invariant every kept in runs {
-        is_counted(kept, after) and kept.range.last < first and kept.lies <= @rules.lies
+        is_counted(kept, after)
+          and kept.range.last < first
+          and kept.contradictions <= @rules.lies_allowed
       }
 
       invariant every number in 1..=@rules.top {
         if (covers(@runs[..at], number) or run.range.first <= number < first)
-            and lies_about(after, number) <= @rules.lies {
+            and lies_about(after, number) <= @rules.lies_allowed {
           covers(runs, number)
         }
       }
 
       last = min(run.range.last, answer.question.alike_until(first))
-      lies = run.lies + Int(answer.contradicts(first))
+      lies = run.contradictions + Int(answer.contradicts(first))
       prove every number in first..=last { lies_about(after, number) == lies }
-      if lies <= @rules.lies {
-        add_run(edit runs, Run { range: Range { first, last }, lies }, proof_only(after))
+      if lies <= @rules.lies_allowed {
+        add_run(
+          edit runs,
+          Run { range: Range { first, last }, contradictions: lies },
+          proof_only(after),
+        )
       }
 
       first = last + 1
@@ -112,7 +121,8 @@ fn add_run(edit runs: List<Run>, run: Run, transcript: ProofOnly<List<Answer>>) 
   }
 
   claim every kept in runs {
-    kept.lies == run.lies or any earlier in old runs { kept.lies == earlier.lies }
+    kept.contradictions == run.contradictions
+      or any earlier in old runs { kept.contradictions == earlier.contradictions }
   }
 
   claim every number in 1..=highest {
@@ -120,7 +130,7 @@ fn add_run(edit runs: List<Run>, run: Run, transcript: ProofOnly<List<Answer>>) 
   }
 
   if edit runs.last() is some(previous)
-      and previous.lies == run.lies
+      and previous.contradictions == run.contradictions
       and previous.range.last + 1 == run.range.first {
     previous.range.last = run.range.last
   } else {
@@ -140,11 +150,11 @@ pub fn Candidates.survivor_count(self) -> Int {
 // Returns how many lies the player must have told, whatever their number is.
 pub fn Candidates.certain_lies(self) -> Int {
   claim every number in 1..=@rules.top { lies_about(@transcript, number) >= result }
-  claim result == @rules.lies + 1
+  claim result == @rules.lies_allowed + 1
     or any run in @runs { lies_about(@transcript, run.range.first) == result }
 
-  var fewest = @rules.lies + 1
-  for run in @runs { fewest = min(fewest, run.lies) }
+  var fewest = @rules.lies_allowed + 1
+  for run in @runs { fewest = min(fewest, run.contradictions) }
   fewest
 }
 
@@ -153,7 +163,7 @@ pub fn Candidates.sole_survivor(self) -> Int? {
   // Whoever has lied no more than the rules allow is thinking of the result.
   claim if result is some(named) {
     every number in 1..=@rules.top {
-      (lies_about(@transcript, number) <= @rules.lies) == (number == named)
+      (lies_about(@transcript, number) <= @rules.lies_allowed) == (number == named)
     }
   }
 

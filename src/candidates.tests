@@ -7,7 +7,7 @@ fn reply(is_yes: Bool, first: Int, last: Int) -> Answer {
 }
 
 fn runs_of(candidates: Candidates) -> List<(Int, Int, Int)> {
-  candidates.runs.map(run => (Int(run.range.first), Int(run.range.last), Int(run.lies)))
+  candidates.runs.map(run => (Int(run.range.first), Int(run.range.last), Int(run.contradictions)))
 }
 
 test "a number survives three contradictions, but not four" {
@@ -38,9 +38,9 @@ test "one run of two numbers has no sole survivor" {
 type Edge = Int where 1 <= it <= 12
 
 test "a number falls at one lie more than its game allows" {
-  rules = Rules { top: 10, lies: each(0, 1, 2, 3) }
+  rules = Rules { top: 10, lies_allowed: each(0, 1, 2, 3) }
   var candidates = Candidates.new(rules)
-  for _ in 0..rules.lies { candidates.record(reply(true, 7, 7)) }
+  for _ in 0..rules.lies_allowed { candidates.record(reply(true, 7, 7)) }
   expect candidates.survivor_count() == 10
 
   candidates.record(reply(true, 7, 7))
@@ -49,7 +49,7 @@ test "a number falls at one lie more than its game allows" {
 
 // The ranges may overlap or be out of order, which the sphinx's own never are.
 test "the runs agree with a count for each number" (replies: List<(List<(Edge, Edge)>, Bool)>) {
-  rules = Rules { top: each(10, highest), lies: each(0, 1, 2, 3) }
+  rules = Rules { top: each(10, highest), lies_allowed: each(0, 1, 2, 3) }
   var candidates = Candidates.new(rules), counts = [0; 14]
   for (edges, is_yes) in replies {
     ranges = edges.map(((a, b)) => range(min(a, b), max(a, b)))
@@ -58,8 +58,10 @@ test "the runs agree with a count for each number" (replies: List<(List<(Edge, E
       is_inside = edges.any(((a, b)) => a <= number <= b or b <= number <= a)
       if is_inside != is_yes { counts[number] += 1 }
 
-      found = candidates.runs.filter(run => run.range.has(number)).map(run => Int(run.lies))
-      expect found == [counts[number]].filter(count => count <= rules.lies and number <= rules.top)
+      found =
+        candidates.runs.filter(run => run.range.has(number)).map(run => Int(run.contradictions))
+      expect found
+        == [counts[number]].filter(count => count <= rules.lies_allowed and number <= rules.top)
     }
   }
 }

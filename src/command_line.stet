@@ -92,11 +92,11 @@ fn parse_rules(top_words: [Text], lies_words: [Text]) -> Rules {
   // No value is ignored, and an option that isn't given has its default.
   claim if succeeds {
     (every word in top_words { spells(word, result.top) })
-      and every word in lies_words { spells(word, result.lies) }
+      and every word in lies_words { spells(word, result.lies_allowed) }
   }
 
   claim if succeeds and top_words.is_empty() { result.top == 1_000_000 }
-  claim if succeeds and lies_words.is_empty() { result.lies == 3 }
+  claim if succeeds and lies_words.is_empty() { result.lies_allowed == 3 }
 
   var rules = Rules {}
   for at, word in top_words {
@@ -109,8 +109,8 @@ fn parse_rules(top_words: [Text], lies_words: [Text]) -> Rules {
   for at, word in lies_words {
     number = numerals.parse_strictly(word) else fail Refusal.bad_lies
     lies = Lies.of(number) else fail Refusal.bad_lies
-    if at > 0 and lies != rules.lies { fail Refusal.two_lies }
-    rules.lies = lies
+    if at > 0 and lies != rules.lies_allowed { fail Refusal.two_lies }
+    rules.lies_allowed = lies
   }
 
   rules

@@ -21,9 +21,9 @@ fn check_refusal(command: Str, message: Str) {
 test "each game can be chosen, with all of its top's commas or none" {
   rules = each(all_rules)
   top = each("{rules.top}", rules.top.with_commas())
-  expect parse_rules([top], ["{rules.lies}"]) == rules
+  expect parse_rules([top], ["{rules.lies_allowed}"]) == rules
   expect parse_rules([top], []) == Rules { top: rules.top }
-  expect parse_rules([], ["{rules.lies}"]) == Rules { lies: rules.lies }
+  expect parse_rules([], ["{rules.lies_allowed}"]) == Rules { lies_allowed: rules.lies_allowed }
 }
 
 test "any other top is refused" {
@@ -38,7 +38,7 @@ test "any other number of lies is refused" {
 }
 
 test "an option may be repeated only with the same value" {
-  expect parse_rules(["1000", "1,000"], ["2", "2"]) == Rules { top: 1000, lies: 2 }
+  expect parse_rules(["1000", "1,000"], ["2", "2"]) == Rules { top: 1000, lies_allowed: 2 }
   expect parse_rules(["1000000", "10"], []) fails :two_tops
   expect parse_rules([], ["1", "3"]) fails :two_lies
   expect parse_rules(["500", "10"], []) fails :bad_top
@@ -79,7 +79,7 @@ test "a count of games may have all of its commas" with scenarios {
   with_tool(() => {
     (typed, games) = each(("1,000", 1000), ("12,345", 12_345))
     played = run_command("self-play --top 10 --lies 0 --games {typed} --seed 1")
-    check_report(played, Rules { top: 10, lies: 0 }, Tactic.all, games, 1)
+    check_report(played, Rules { top: 10, lies_allowed: 0 }, Tactic.all, games, 1)
   })
 }
 
@@ -151,7 +151,7 @@ test "self-play takes the top and the lies, before its name or after it" with sc
     )
 
     played = run_command("{command} --games 20 --seed 5")
-    check_report(played, Rules { top: 1000, lies: 1 }, Tactic.all, 20, 5)
+    check_report(played, Rules { top: 1000, lies_allowed: 1 }, Tactic.all, 20, 5)
   })
 }
 

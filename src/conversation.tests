@@ -50,12 +50,13 @@ test "in each game, a player is told their number and their lies, and nothing un
     for rules in all_rules {
       sphinx = start_game(rules)
       secret = (drawn - 1) % rules.top + 1
-      turns = lie_at[..rules.lies].map(turn => (turn - 1) % rules.promise() + 1)
+      turns = lie_at[..rules.lies_allowed].map(turn => (turn - 1) % rules.promise() + 1)
       Played { told, notes } = play_to_verdict(sphinx, secret, turns, rules)
       screen = sphinx.stdout()
       expect screen.contains("Your number is {secret.with_commas()}.\n")
       expect called_false(screen) == told
-      expect screen.contains("kept one lie for the road") == (told.size == 2 and rules.lies == 3)
+      expect screen.contains("kept one lie for the road")
+        == (told.size == 2 and rules.lies_allowed == 3)
       expect screen.ends_with("{false_notes(notes, secret)}{voice.invite_appeal}> ")
       check_failed_appeal(sphinx, rules, notes, secret % rules.top + 1)
     }

@@ -9,8 +9,8 @@ import ./rules { Lies, QuestionsLeft, Rules }
 import ./transcript { Answer, false_answers, lies_about, survivors }
 import ./weights { census_after, share_in, splits_best }
 
-// `lies` has positions in the transcript.
-pub data Verdict { rules: Rules, number: Int, lies: List<Int>, transcript: List<Answer> }
+// The lies' positions are in the transcript, and count from 0.
+pub data Verdict { rules: Rules, number: Int, lie_positions: List<Int>, transcript: List<Answer> }
 
 // Asks questions until only one number is left. `ask` returns true for a yes.
 pub fn play<E>(rules: Rules, ask: fn(Question, Candidates) -> Bool fails E) -> Verdict {
@@ -56,19 +56,19 @@ pub fn play<E>(rules: Rules, ask: fn(Question, Candidates) -> Bool fails E) -> V
   // It names the number of anyone who lied no more than the rules allow.
   claim if succeeds {
     every secret in 1..=rules.top {
-      (lies_about(result.transcript, secret) <= rules.lies) == (secret == result.number)
+      (lies_about(result.transcript, secret) <= rules.lies_allowed) == (secret == result.number)
     }
   }
 
   // It points out all of that number's false answers, and no others.
   claim if succeeds {
     every at, answer in result.transcript {
-      result.lies.has(at) == answer.contradicts(result.number)
+      result.lie_positions.has(at) == answer.contradicts(result.number)
     }
   }
 
   claim if succeeds {
-    result.lies.size == lies_about(result.transcript, result.number)
+    result.lie_positions.size == lies_about(result.transcript, result.number)
   }
 
   var candidates = Candidates.new(rules)
@@ -85,8 +85,8 @@ pub fn play<E>(rules: Rules, ask: fn(Question, Candidates) -> Bool fails E) -> V
     proof strategy.stays_on_course(rules, candidates.transcript, answer)
     candidates.record(answer)
     if candidates.sole_survivor() is some(number) {
-      lies = false_answers(candidates.transcript, number)
-      return Verdict { rules, number, lies, transcript: candidates.transcript }
+      lie_positions = false_answers(candidates.transcript, number)
+      return Verdict { rules, number, lie_positions, transcript: candidates.transcript }
     }
 
     proof strategy.has_a_question_left(rules, candidates.transcript)
@@ -116,7 +116,7 @@ pub spec fn holds_even_share(rules: Rules, transcript: [Answer], question: Quest
   require transcript.size < rules.promise()
 
   census = census_after(rules, transcript)
-  share = weights.even_share(census, rules.promise() - transcript.size, rules.lies)
+  share = weights.even_share(census, rules.promise() - transcript.size, rules.lies_allowed)
   inside = share_in(rules, transcript, question)
   inside == share or every lies in 0..=3 { inside[lies] == census[lies] - share[lies] }
 }
@@ -153,7 +153,7 @@ pub fn next_question(candidates: Candidates) -> Question {
   proof runs_list_the_survivors(candidates)
   proof survivors_are_in_order(candidates.rules, candidates.transcript)
   blocks = blocks_of(candidates.runs)
-  cuts = cuts_for(blocks, candidates.questions_left(), candidates.rules.lies)
+  cuts = cuts_for(blocks, candidates.questions_left(), candidates.rules.lies_allowed)
   var question = question_between(candidates.runs, cuts)
   open_last_range(edit question, candidates)
   proof question_holds_a_side(candidates, blocks, cuts, question)
@@ -252,10 +252,10 @@ pub fn blocks_of(runs: [Run]) -> List<Block> {
   for at, run in runs {
     invariant beads(blocks) == kinds_in(runs[..at]) and are_joined(blocks)
 
-    if edit blocks.last() is some(previous) and previous.lies == run.lies {
+    if edit blocks.last() is some(previous) and previous.contradictions == run.contradictions {
       previous.size += run.range.size()
     } else {
-      blocks.push(Block { size: run.range.size(), lies: run.lies })
+      blocks.push(Block { size: run.range.size(), contradictions: run.contradictions })
     }
   }
 

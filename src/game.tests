@@ -14,13 +14,15 @@ fn check_game(rules: Rules, secret: Int, lying_turns: [Int]) {
     question.has(secret) != is_lie
   })
 
-  expect verdict.number == secret and verdict.lies == told and verdict.transcript.size == turn
+  expect verdict.number == secret
+    and verdict.lie_positions == told
+    and verdict.transcript.size == turn
   expect turn <= rules.promise()
 }
 
 test "it names the number and the lies" (secret: Number, lying_turns: LyingTurns) {
   rules = each(all_rules)
-  turns = lying_turns.first_items(rules.lies).map(turn => turn % rules.promise())
+  turns = lying_turns.first_items(rules.lies_allowed).map(turn => turn % rules.promise())
   check_game(rules, (secret - 1) % rules.top + 1, turns)
 }
 
@@ -38,7 +40,7 @@ fn census_within(runs: [Run], ranges: [Range]) -> Census {
   for run in runs {
     for range in ranges {
       overlap = min(range.last, run.range.last) - max(range.first, run.range.first) + 1
-      census[run.lies] += max(overlap, 0)
+      census[run.contradictions] += max(overlap, 0)
     }
   }
 
@@ -52,7 +54,7 @@ test "whatever is answered, each question holds the even share or the rest" (ans
     asked = candidates.transcript.size
     census = census_within(candidates.runs, [Range { first: 1, last: highest }])
     inside = census_within(candidates.runs, question.ranges)
-    share = weights.even_share(census, rules.promise() - asked, rules.lies)
+    share = weights.even_share(census, rules.promise() - asked, rules.lies_allowed)
     expect inside == share or [0, 1, 2, 3].all(lies => inside[lies] + share[lies] == census[lies])
     expect 1 <= question.ranges.size <= 3
     expect question.ranges.all(range => range.last <= rules.top)
@@ -63,13 +65,13 @@ test "whatever is answered, each question holds the even share or the rest" (ans
 test "all of the numbers agree with the runs at every turn" {
   set_time_limit(120s)
   rules = each(all_rules)
-  fallen = rules.lies + 1
+  fallen = rules.lies_allowed + 1
   answers = 0x1_5a3c_96e1
   var counts = List.filled(rules.top + 1, 0)
   verdict = play(rules, (question, candidates) => {
     var from_runs = List.filled(rules.top + 1, fallen)
     for run in candidates.runs {
-      from_runs[run.range.first..run.range.last + 1].fill(run.lies)
+      from_runs[run.range.first..run.range.last + 1].fill(run.contradictions)
     }
 
     is_yes = (answers >> candidates.transcript.size) & 1 == 1
@@ -83,6 +85,6 @@ test "all of the numbers agree with the runs at every turn" {
     is_yes
   })
 
-  expect counts[1..].count(count => count <= rules.lies) == 1
-  expect counts[verdict.number] == verdict.lies.size <= rules.lies
+  expect counts[1..].count(count => count <= rules.lies_allowed) == 1
+  expect counts[verdict.number] == verdict.lie_positions.size <= rules.lies_allowed
 }

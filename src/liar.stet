@@ -20,11 +20,11 @@ pub type Liar {
   rules: Rules,
   tactic: Tactic,
   pub readonly secret: Number,
-  pub readonly lies: List<Int> = [],  // These are positions in the transcript.
+  pub readonly lie_positions: List<Int> = [],  // These are positions in the transcript.
   turn: Int = 0,
   rng: random.Rng,
 }
-  claim @lies.size <= @rules.lies
+  claim @lie_positions.size <= @rules.lies_allowed
 
 pub fn Liar.new(rules: Rules, tactic: Tactic, secret: Number, rng: random.Rng) -> Liar {
   Liar { rules, tactic, secret, rng }
@@ -33,10 +33,15 @@ pub fn Liar.new(rules: Rules, tactic: Tactic, secret: Number, rng: random.Rng) -
 // Returns true for a yes.
 pub fn Liar.answer(edit self, question: Question, runs: [Run]) -> Bool {
   // It records a lie just when it tells one.
-  claim @lies == if result == question.has(@secret) { old @lies } else { old @lies + [old @turn] }
+  claim @lie_positions
+    == if result == question.has(@secret) {
+      old @lie_positions
+    } else {
+      old @lie_positions + [old @turn]
+    }
 
-  is_lie = @lies.size < @rules.lies and @wants_to_lie(question, runs)
-  if is_lie { @lies.push(@turn) }
+  is_lie = @lie_positions.size < @rules.lies_allowed and @wants_to_lie(question, runs)
+  if is_lie { @lie_positions.push(@turn) }
   @turn += 1
   question.has(@secret) != is_lie
 }
@@ -46,7 +51,7 @@ fn Liar.wants_to_lie(edit self, question: Question, runs: [Run]) -> Bool {
   match @tactic {
     :honest => false
     :eager => true
-    :random => @rng.below(@rules.promise() - @turn) < @rules.lies - @lies.size
+    :random => @rng.below(@rules.promise() - @turn) < @rules.lies_allowed - @lie_positions.size
     :patient => runs.sum(run => run.range.size()) <= nearly_caught
     :cunning => @dropped_by(not truth, question, runs) < @dropped_by(truth, question, runs)
     :decoy => question.has(@secret % @rules.top + 1) != truth
@@ -57,7 +62,7 @@ fn Liar.wants_to_lie(edit self, question: Question, runs: [Run]) -> Bool {
 fn Liar.dropped_by(self, is_yes: Bool, question: Question, runs: [Run]) -> Int {
   var inside = 0, total = 0
   for run in runs {
-    if run.lies < @rules.lies { continue }
+    if run.contradictions < @rules.lies_allowed { continue }
     total += run.range.size()
     for range in question.ranges {
       inside += max(min(range.last, run.range.last) - max(range.first, run.range.first) + 1, 0)

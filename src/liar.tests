@@ -1,7 +1,9 @@
 import ./question { Range }
 import ./rules { all_rules, tops }
 
-fn run_of(first: Int, last: Int, lies: Int) -> Run { Run { range: Range { first, last }, lies } }
+fn run_of(first: Int, last: Int, lies: Int) -> Run {
+  Run { range: Range { first, last }, contradictions: lies }
+}
 
 // Asks "from 1 to 5?" as often as she may, and returns the turns on which the liar lied.
 fn lies_of(
@@ -16,7 +18,7 @@ fn lies_of(
     _ = liar.answer(Question { ranges: [Range { first: 1, last: 5 }] }, runs)
   }
 
-  liar.lies
+  liar.lie_positions
 }
 
 test "the honest never lie, and the eager lie at once" {
@@ -26,16 +28,16 @@ test "the honest never lie, and the eager lie at once" {
 
 test "an eager liar stops at the lies that the game allows" {
   rules = each(all_rules)
-  expect lies_of(:eager, 5, [run_of(1, 10, 0)], rules: rules) == [0, 1, 2][..rules.lies]
+  expect lies_of(:eager, 5, [run_of(1, 10, 0)], rules: rules) == [0, 1, 2][..rules.lies_allowed]
 }
 
 test "a random liar spreads all of its lies over the longest game" (seed: u32) {
   rules = each(all_rules)
-  expect lies_of(:random, 5, [run_of(1, 10, 0)], seed, rules).size == rules.lies
+  expect lies_of(:random, 5, [run_of(1, 10, 0)], seed, rules).size == rules.lies_allowed
 }
 
 test "a random liar may lie at any question of the promise" {
-  rules = Rules { top: each(tops), lies: 1 }
+  rules = Rules { top: each(tops), lies_allowed: 1 }
   turns = List.filled_by(500, seed => lies_of(:random, 5, [run_of(1, 10, 0)], seed, rules)[0])
   expect Set.of(turns).size == rules.promise()
 }
@@ -51,7 +53,7 @@ test "a cunning liar lies only if the truth would drop more numbers" {
 }
 
 test "a cunning liar knows which numbers are on their last lie in this game" {
-  rules = Rules { top: 10, lies: 1 }
+  rules = Rules { top: 10, lies_allowed: 1 }
   expect lies_of(:cunning, 1, [run_of(1, 1, 0), run_of(2, 9, 1)], rules: rules).is_empty()
   expect lies_of(:cunning, 1, [run_of(1, 1, 0), run_of(2, 10, 1)], rules: rules) == [0]
 }
@@ -62,6 +64,6 @@ test "a decoy lies only where its neighbor would answer differently" {
 }
 
 test "a decoy whose number is the top poses as 1" {
-  rules = Rules { top: each(tops), lies: 2 }
+  rules = Rules { top: each(tops), lies_allowed: 2 }
   expect lies_of(:decoy, rules.top, [run_of(1, rules.top, 0)], rules: rules) == [0, 1]
 }

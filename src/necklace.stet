@@ -10,7 +10,7 @@ import ./rules { Lies, max_lies }
 import ./weights { Census }
 
 // Consecutive survivors of one kind.
-pub data Block { size: Number, lies: Lies }
+pub data Block { size: Number, contradictions: Lies }
 
 // Side 0 gets the share, and side 1 gets the rest.
 type Side = Int where 0 <= it <= 1
@@ -34,7 +34,7 @@ pub spec fn size_of(blocks: [Block]) -> Int { blocks.sum(block => Int(block.size
 pub spec fn count_in(blocks: [Block], lies: Int) -> Int {
   claim 0 <= result <= size_of(blocks)
 
-  blocks.sum(block => if block.lies == lies { Int(block.size) } else { 0 })
+  blocks.sum(block => if block.contradictions == lies { Int(block.size) } else { 0 })
 }
 
 // The kind of each survivor in the row.
@@ -42,7 +42,7 @@ pub spec fn beads(blocks: [Block]) -> [Int] {
   claim result.size == size_of(blocks)
 
   last = blocks.last() else return []
-  beads(blocks[..blocks.size - 1]) + range_list(0, last.size).map(_ => Int(last.lies))
+  beads(blocks[..blocks.size - 1]) + range_list(0, last.size).map(_ => Int(last.contradictions))
 }
 
 // This is 0 for a bead in the first piece, the third and so on, and 1 for the others.
@@ -72,7 +72,7 @@ pub fn census_of(blocks: [Block]) -> Census {
   claim never panics
 
   var census = [0; max_lies + 1]
-  for block in blocks { census[block.lies] += block.size }
+  for block in blocks { census[block.contradictions] += block.size }
   census
 }
 
@@ -136,7 +136,7 @@ fn Search.place(edit self, at: Int, side: Side, cuts_left: Int) -> Bool {
   claim never panics except ["deep recursion"]
   claim terminates
 
-  Block { size, lies } = @blocks.get(at) else return true
+  Block { size, contradictions: lies } = @blocks.get(at) else return true
   other = 1 - side
   prove every kind in 0..=max_lies {
     count_in(@blocks[at..], kind)
@@ -207,8 +207,8 @@ fn Search.cuts(self) -> List<Int> {
     Placement { side, is_split } = @placements[at]
     if at > 0 and side != last_side { cuts.push(before) }
     spec leading = cuts
-    if is_split { cuts.push(before + 1 + @room[side][block.lies]) }
-    spec head = if is_split { 1 + @room[side][block.lies] } else { Int(block.size) }
+    if is_split { cuts.push(before + 1 + @room[side][block.contradictions]) }
+    spec head = if is_split { 1 + @room[side][block.contradictions] } else { Int(block.size) }
     prove every lies in 0..=max_lies {
       count_on(beads(@blocks[..at + 1]), cuts, first_side(self), lies)
         == count_on(beads(@blocks[..at]), earlier, first_side(self), lies) + given(self, at, lies)

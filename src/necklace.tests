@@ -1,4 +1,4 @@
-fn block(size: Int, lies: Int) -> Block { Block { size, lies } }
+fn block(size: Int, lies: Int) -> Block { Block { size, contradictions: lies } }
 
 test "a row is cut where the share ends" {
   expect fewest_cuts([block(1_000_000, 0)], [500_000, 0, 0, 0]) == [500_000]

@@ -40,7 +40,7 @@ fn count_survivors(rules: Rules, notes: [Note]) -> [Int; 4] {
   var counts = [0; 4]
   for at in 1..edges.size {
     lies = count_false(notes, edges[at - 1])
-    if lies <= rules.lies { counts[lies] += edges[at] - edges[at - 1] }
+    if lies <= rules.lies_allowed { counts[lies] += edges[at] - edges[at - 1] }
   }
 
   counts
@@ -49,7 +49,7 @@ fn count_survivors(rules: Rules, notes: [Note]) -> [Int; 4] {
 fn highest_standing(rules: Rules, notes: [Note]) -> Int {
   edges_of(rules, notes)
       .map(edge => edge - 1)
-      .last_where(number => count_false(notes, number) <= rules.lies)
+      .last_where(number => count_false(notes, number) <= rules.lies_allowed)
     else panic("no number stands")
 }
 
@@ -68,10 +68,10 @@ table accusations(allowed: Int) -> List<Text> {
 // Words from the remark that's due when an answer takes the counts from `before` to `now`.
 fn due_remark(rules: Rules, before: [Int; 4], now: [Int; 4]) -> Text? {
   certain = now.find_where(count => count > 0) else panic("no number stands")
-  if before[..certain].sum() > 0 { return accusations(rules.lies)[certain - 1] }
+  if before[..certain].sum() > 0 { return accusations(rules.lies_allowed)[certain - 1] }
 
   if now.sum() <= 10 < before.sum() {
-    return if certain < rules.lies { "If you have a lie left" } else { none }
+    return if certain < rules.lies_allowed { "If you have a lie left" } else { none }
   }
 
   if now.sum() <= 100 < before.sum() { return "So few." }
@@ -130,7 +130,7 @@ pub fn play_to_verdict(
       == "Question {turn} ({standing.with_commas()} numbers still stand)"
 
     // She accuses the player once of each lie that no number could explain away, and never wrongly.
-    for at, accusation in accusations(rules.lies) {
+    for at, accusation in accusations(rules.lies_allowed) {
       expect screen.count(accusation) == Int(counts[..at + 1].sum() == 0)
       if screen.contains(accusation) { expect told.size > at }
     }
@@ -170,5 +170,5 @@ pub fn called_false(screen: Str) -> List<Int> {
 }
 
 pub fn start_game(rules: Rules) -> HostProcess {
-  start_command("--top {rules.top} --lies {rules.lies}")
+  start_command("--top {rules.top} --lies {rules.lies_allowed}")
 }

@@ -9,11 +9,11 @@ pub type Top = Number where it is 10 | 100 | 1000 | 10_000 | 100_000 | 1_000_000
 pub type Lies = Int where 0 <= it <= max_lies
 pub type QuestionsLeft = Int where 1 <= it <= max_questions
 
-// The player thinks of a number from 1 to `top`, and may lie up to `lies` times.
-pub data Rules { top: Top = highest, lies: Lies = max_lies }
+// The player thinks of a number from 1 to `top`.
+pub data Rules { top: Top = highest, lies_allowed: Lies = max_lies }
 
 // The most questions that the sphinx will ask. No strategy could promise fewer.
-pub fn Rules.promise(self) -> QuestionsLeft { promises(@top)[@lies] }
+pub fn Rules.promise(self) -> QuestionsLeft { promises(@top)[@lies_allowed] }
 
 // Item i is for a game with i lies.
 table promises(top: Top) -> [QuestionsLeft; max_lies + 1] {
@@ -28,4 +28,4 @@ table promises(top: Top) -> [QuestionsLeft; max_lies + 1] {
 pub const tops: List<Top> = [10, 100, 1000, 10_000, 100_000, 1_000_000]
 
 pub const all_rules: List<Rules> =
-  tops.flat_map(top => List.filled_by(max_lies + 1, lies => Rules { top, lies }))
+  tops.flat_map(top => List.filled_by(max_lies + 1, lies => Rules { top, lies_allowed: lies }))

@@ -1,6 +1,6 @@
 test "there are 24 games, and the default is a million with three lies" {
   expect Set.of(all_rules).size == 24
-  expect Rules {} == Rules { top: 1_000_000, lies: 3 } and Rules {}.promise() == 33
+  expect Rules {} == Rules { top: 1_000_000, lies_allowed: 3 } and Rules {}.promise() == 33
 }
 
 // The ways to tell at most this many lies: the next answer is either true or one of them.
@@ -43,7 +43,7 @@ fn Solver.has_a_good_question(edit self, left: [Int; 4], questions: Int) -> Bool
 
 fn has_a_strategy(rules: Rules, questions: Int) -> Bool {
   var solver = Solver {}, left = [0; 4]
-  left[rules.lies] = rules.top
+  left[rules.lies_allowed] = rules.top
   solver.can_find(left, questions)
 }
 
@@ -53,6 +53,6 @@ test "no strategy could promise fewer questions" {
 }
 
 test "the search for a strategy finds one where there is one" {
-  rules = Rules { top: 10, lies: each(0, 1, 2, 3) }
+  rules = Rules { top: 10, lies_allowed: each(0, 1, 2, 3) }
   expect has_a_strategy(rules, rules.promise())
 }

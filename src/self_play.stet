@@ -11,7 +11,7 @@ const batch_count = 64
 pub data Tally {
   games: Int = 0,
   won: Int = 0,  // The verdict had the liar's number, and exactly its lies.
-  lies: Int = 0,
+  lies_told: Int = 0,
   questions: Int = 0,
   longest_game: Int = 0,
 }
@@ -19,7 +19,7 @@ pub data Tally {
 fn Tally.add(edit self, other: Tally) {
   @games += other.games
   @won += other.won
-  @lies += other.lies
+  @lies_told += other.lies_told
   @questions += other.questions
   @longest_game = max(@longest_game, other.longest_game)
 }
@@ -27,8 +27,8 @@ fn Tally.add(edit self, other: Tally) {
 fn score(verdict: Verdict, liar: Liar) -> Tally {
   Tally {
     games: 1,
-    won: Int(verdict.number == liar.secret and verdict.lies == liar.lies),
-    lies: liar.lies.size,
+    won: Int(verdict.number == liar.secret and verdict.lie_positions == liar.lie_positions),
+    lies_told: liar.lie_positions.size,
     questions: verdict.transcript.size,
     longest_game: verdict.transcript.size,
   }
@@ -87,7 +87,7 @@ pub fn report(rules: Rules, outcomes: [Outcome]) -> Text {
     text.add(row(outcome.tactic.name, outcome.tactic.habit, [
       tally.games.with_commas(),
       tally.won.with_commas(),
-      (F64(tally.lies) / F64(tally.games)).to_fixed(2),
+      (F64(tally.lies_told) / F64(tally.games)).to_fixed(2),
       mean.to_fixed(2),
       "{tally.longest_game}",
     ]))
@@ -102,7 +102,7 @@ pub fn report(rules: Rules, outcomes: [Outcome]) -> Text {
 fn heading(rules: Rules) -> Text {
   if rules == Rules {} { return "" }
   "The game: a number from 1 to {rules.top.with_commas()}, "
-    + "with {rules.lies.with_noun("lie", "lies")} allowed.\n\n"
+    + "with {rules.lies_allowed.with_noun("lie", "lies")} allowed.\n\n"
 }
 
 fn row(name: Str, habit: Str, figures: [Text; 5]) -> Text {

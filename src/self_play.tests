@@ -5,20 +5,20 @@ test "the sphinx beats every tactic" {
   outcomes = run(Rules {}, Tactic.all, 603, 1)
   expect outcomes.map(outcome => outcome.tally.games) == [101, 101, 101, 100, 100, 100]
   expect total(outcomes).won == 603 and total(outcomes).longest_game == 33
-  expect outcomes.all(outcome => (outcome.tally.lies == 0) == (outcome.tactic == :honest))
+  expect outcomes.all(outcome => (outcome.tally.lies_told == 0) == (outcome.tactic == :honest))
 }
 
 test "she beats every tactic in each game, within its promise and its lies" {
   rules = each(all_rules)
   outcomes = run(rules, Tactic.all, 600, 1)
   expect total(outcomes).won == 600 and total(outcomes).longest_game <= rules.promise()
-  expect outcomes.all(outcome => outcome.tally.lies <= 100 * rules.lies)
-  expect outcomes[Int(Tactic.eager)].tally.lies == 100 * rules.lies
+  expect outcomes.all(outcome => outcome.tally.lies_told <= 100 * rules.lies_allowed)
+  expect outcomes[Int(Tactic.eager)].tally.lies_told == 100 * rules.lies_allowed
 }
 
 test "a seed gives the default game the results that it always has" {
   tallies = run(Rules {}, Tactic.all, 600, 1).map(outcome => outcome.tally)
-  expect tallies.map(tally => tally.lies) == [0, 300, 275, 300, 300, 300]
+  expect tallies.map(tally => tally.lies_told) == [0, 300, 275, 300, 300, 300]
   expect tallies.map(tally => tally.questions) == [2800, 3259, 3212, 3200, 3247, 3212]
 }
 
@@ -34,8 +34,8 @@ test "a seed gives each game the lies and the questions that it always has" {
   ]
 
   (row, lies) = (each(0..tops.size), each(0..4))
-  tally = total(run(Rules { top: tops[row], lies }, Tactic.all, 600, 1))
-  expect (tally.lies, tally.questions) == totals[row][lies]
+  tally = total(run(Rules { top: tops[row], lies_allowed: lies }, Tactic.all, 600, 1))
+  expect (tally.lies_told, tally.questions) == totals[row][lies]
 }
 
 test "the batches add up to the same games played one by one" {
@@ -60,14 +60,18 @@ test "every number from 1 to the top is some liar's secret" {
 test "a game isn't won unless the number and the lies are both right" {
   var liar = Liar.new(Rules {}, :eager, 5, random.new(0))
   _ = liar.answer(Question { ranges: [Range { first: 1, last: 9 }] }, [])
-  expect score(Verdict { rules: Rules {}, number: 5, lies: [0], transcript: [] }, liar).won == 1
-  expect score(Verdict { rules: Rules {}, number: 6, lies: [0], transcript: [] }, liar).won == 0
-  expect score(Verdict { rules: Rules {}, number: 5, lies: [1], transcript: [] }, liar).won == 0
-  expect score(Verdict { rules: Rules {}, number: 5, lies: [], transcript: [] }, liar).won == 0
+  expect score(Verdict { rules: Rules {}, number: 5, lie_positions: [0], transcript: [] }, liar).won
+    == 1
+  expect score(Verdict { rules: Rules {}, number: 6, lie_positions: [0], transcript: [] }, liar).won
+    == 0
+  expect score(Verdict { rules: Rules {}, number: 5, lie_positions: [1], transcript: [] }, liar).won
+    == 0
+  expect score(Verdict { rules: Rules {}, number: 5, lie_positions: [], transcript: [] }, liar).won
+    == 0
 }
 
 test "the report has a row for each liar that played" {
-  tally = Tally { games: 2000, won: 1999, lies: 5000, questions: 65_000, longest_game: 33 }
+  tally = Tally { games: 2000, won: 1999, lies_told: 5000, questions: 65_000, longest_game: 33 }
   expect report(Rules {}, [
     Outcome { tactic: :eager, tally },
     Outcome { tactic: :decoy, tally: Tally {} },
@@ -82,9 +86,9 @@ test "the report has a row for each liar that played" {
 
 test "the report says which game was played, unless it's the default" {
   (rules, expected) = each(
-    (Rules { top: 100, lies: 1 }, "1 to 100, with 1 lie"),
+    (Rules { top: 100, lies_allowed: 1 }, "1 to 100, with 1 lie"),
     (Rules { top: 1000 }, "1 to 1,000, with 3 lies"),
-    (Rules { lies: 0 }, "1 to 1,000,000, with 0 lies"),
+    (Rules { lies_allowed: 0 }, "1 to 1,000,000, with 0 lies"),
   )
 
   expect report(rules, [])

@@ -27,10 +27,11 @@ pub spec fn survivors(rules: Rules, transcript: [Answer]) -> [Int] {
 
   claim result.size <= rules.top
   claim every number in result {
-    1 <= number <= rules.top and 0 <= lies_about(transcript, number) <= rules.lies
+    1 <= number <= rules.top and 0 <= lies_about(transcript, number) <= rules.lies_allowed
   }
 
-  range_list(1, rules.top + 1).filter(number => lies_about(transcript, number) <= rules.lies)
+  range_list(1, rules.top + 1)
+    .filter(number => lies_about(transcript, number) <= rules.lies_allowed)
 }
 
 // Returns the positions of the answers that are false of the number, in order.

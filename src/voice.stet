@@ -32,7 +32,7 @@ pub fn greeting(rules: Rules) -> Text {
     The sphinx opens one eye.
 
     Think of a whole number from 1 to {rules.top.with_commas()}, traveler, and keep it to yourself.
-    I will ask {rules.promise()} questions at most. {permission(rules.lies)}
+    I will ask {rules.promise()} questions at most. {permission(rules.lies_allowed)}
 
     Answer y or n, or q to walk away. A range includes both of its ends.
 
@@ -61,14 +61,14 @@ pub fn Banter.remark(edit self, candidates: Candidates) -> Text {
   now = Banter { certain_lies: candidates.certain_lies(), standing: candidates.survivor_count() }
   before = replace(edit self, now)
   if now.certain_lies > before.certain_lies {
-    return "\n{accusation(now.certain_lies, rules.lies)}\n"
+    return "\n{accusation(now.certain_lies, rules.lies_allowed)}\n"
   }
 
   passed =
     Milestone.all.last_where(milestone => now.standing <= milestone.standing < before.standing)
 
   // She doesn't invite a lie when she knows that none is left.
-  if passed is some(:cornered) and now.certain_lies == rules.lies { return "" }
+  if passed is some(:cornered) and now.certain_lies == rules.lies_allowed { return "" }
   if passed is some(milestone) { return "\n{milestone.remark}\n" }
   if now.standing < rules.top and before.standing == rules.top { "\n{first_blood}\n" } else { "" }
 }
@@ -122,11 +122,12 @@ fn range_text(range: Range, top: Number) -> Text {
 }
 
 pub fn pronounce(verdict: Verdict) -> Text {
-  "\nThe sphinx opens her other eye.\n\nYour number is {verdict.number.with_commas()}.\n"
-    + "{judgment(verdict.lies.size, verdict.rules.lies)}\n{list_lies(verdict, verdict.lies)}"
+  Verdict { rules, number, lie_positions, .. } = verdict
+  "\nThe sphinx opens her other eye.\n\nYour number is {number.with_commas()}.\n"
+    + "{judgment(lie_positions.size, rules.lies_allowed)}\n{list_lies(verdict, lie_positions)}"
 }
 
-table judgment(lies: Int, allowed: Lies) -> Str {
+table judgment(told: Int, allowed: Lies) -> Str {
   0 | _ => "You never lied. How rare, and how dull."
   1 | _ => "You lied once, and hoped that I would not notice:"
   2 | 2 => "You lied twice, for all the good that it did you:"
@@ -134,9 +135,9 @@ table judgment(lies: Int, allowed: Lies) -> Str {
   _ | _ => "You lied three times, for all the good that it did you:"
 }
 
-fn list_lies(verdict: Verdict, lies: [Int]) -> Text {
+fn list_lies(verdict: Verdict, positions: [Int]) -> Text {
   var text = ""
-  for at in lies {
+  for at in positions {
     answer = verdict.transcript[at]
     ranges = answer.question.ranges.map(range => range_text(range, verdict.rules.top)).join(", or ")
     said = if answer.is_yes { "yes" } else { "no" }
@@ -157,9 +158,9 @@ pub fn not_a_number(top: Number) -> Text {
 pub fn answer_appeal(verdict: Verdict, number: Number) -> Text {
   if number == verdict.number { return "\nThat is what I said.\n" }
 
-  lies = false_answers(verdict.transcript, number)
-  times: Text = if lies.size == 1 { "once" } else { "{lies.size} times" }
-  allowed = ["none", "one", "two", "three"][verdict.rules.lies]
+  positions = false_answers(verdict.transcript, number)
+  times: Text = if positions.size == 1 { "once" } else { "{positions.size} times" }
+  allowed = ["none", "one", "two", "three"][verdict.rules.lies_allowed]
   "\nThen you lied {times}, and the sphinx allows {allowed}:\n"
-    + "{list_lies(verdict, lies)}\nShe eats you.\n"
+    + "{list_lies(verdict, positions)}\nShe eats you.\n"
 }

@@ -75,7 +75,7 @@ test "the verdict repeats each false answer" {
     Answer { question: question_of([(1, 5000)]), is_yes: true },
     Answer { question: question_of([(1, 9), (4321, 4321)]), is_yes: false },
   ]
-  expect pronounce(Verdict { rules: Rules {}, number: 4321, lies: [1], transcript }) == """
+  expect pronounce(Verdict { rules: Rules {}, number: 4321, lie_positions: [1], transcript }) == """
 
     The sphinx opens her other eye.
 
@@ -107,7 +107,7 @@ test "whatever is answered, her last word on lies is that they're all spent" (re
   })
 
   // With no lies to spend, she has no word on them at all.
-  spent = if rules.lies == 0 { some(remarks[..]) } else { remarks.cut_text(" spent").1 }
+  spent = if rules.lies_allowed == 0 { some(remarks[..]) } else { remarks.cut_text(" spent").1 }
   if spent is some(later) {
     expect not later.lower_ascii().contains(each("lie", "lying"))
   }
@@ -125,9 +125,15 @@ test "she still invites a lie from a player who may have one left" {
 
 test "the greeting gives the game's top, promise and lies" {
   (rules, expected) = each(
-    (Rules { top: 10, lies: 0 }, "4 questions at most. You may not lie to me.\n\n"),
-    (Rules { top: 100, lies: 1 }, "11 questions at most. You may lie to me once.\nIt will not"),
-    (Rules { top: 1000, lies: 2 }, "18 questions at most. You may lie to me twice.\nIt will not"),
+    (Rules { top: 10, lies_allowed: 0 }, "4 questions at most. You may not lie to me.\n\n"),
+    (
+      Rules { top: 100, lies_allowed: 1 },
+      "11 questions at most. You may lie to me once.\nIt will not",
+    ),
+    (
+      Rules { top: 1000, lies_allowed: 2 },
+      "18 questions at most. You may lie to me twice.\nIt will not",
+    ),
     (Rules { top: 10_000 }, "25 questions at most. You may lie to me three times.\nIt will not"),
   )
 
@@ -136,7 +142,7 @@ test "the greeting gives the game's top, promise and lies" {
 }
 
 test "the first numbers sink below the top, which isn't a milestone itself" {
-  rules = Rules { top: each(10, 100, 1000, 10_000, 100_000), lies: 1 }
+  rules = Rules { top: each(10, 100, 1000, 10_000, 100_000), lies_allowed: 1 }
   var candidates = Candidates.new(rules), banter = Banter.new(rules)
   expect banter.remark(candidates) == ""
 
@@ -152,7 +158,13 @@ test "only a player who had a third lie kept one for the road" {
   transcript = List.filled(2, Answer { question: question_of([(1, 5)]), is_yes: true })
   (lies, expected) =
     each((2, "for all the good that it did you"), (3, "and kept one lie for the road"))
-  verdict = Verdict { rules: Rules { lies }, number: 7, lies: [0, 1], transcript }
+  verdict = Verdict {
+    rules: Rules { lies_allowed: lies },
+    number: 7,
+    lie_positions: [0, 1],
+    transcript,
+  }
+
   expect pronounce(verdict).contains("You lied twice, {expected}:\n")
 }
 
@@ -165,6 +177,12 @@ test "an appeal says how many lies were told, and how many the game allows" {
   )
 
   transcript = List.filled(lies + 1, Answer { question: question_of([(7, 7)]), is_yes: true })
-  verdict = Verdict { rules: Rules { lies }, number: 7, lies: [], transcript }
+  verdict = Verdict {
+    rules: Rules { lies_allowed: lies },
+    number: 7,
+    lie_positions: [],
+    transcript,
+  }
+
   expect answer_appeal(verdict, 8).starts_with("\nThen you lied {expected}:\n")
 }

@@ -52,10 +52,10 @@ pub spec fn ways(questions: Int, lies: Int) -> Int {
 
 pub spec fn weight(rules: Rules, transcript: [Answer]) -> Int {
   left = rules.promise() - transcript.size
-  count_kind(rules, transcript, 0) * ways(left, rules.lies)
-    + count_kind(rules, transcript, 1) * ways(left, rules.lies - 1)
-    + count_kind(rules, transcript, 2) * ways(left, rules.lies - 2)
-    + count_kind(rules, transcript, 3) * ways(left, rules.lies - 3)
+  count_kind(rules, transcript, 0) * ways(left, rules.lies_allowed)
+    + count_kind(rules, transcript, 1) * ways(left, rules.lies_allowed - 1)
+    + count_kind(rules, transcript, 2) * ways(left, rules.lies_allowed - 2)
+    + count_kind(rules, transcript, 3) * ways(left, rules.lies_allowed - 3)
 }
 
 // How far apart the weights after a yes and after a no would be.

@@ -48,9 +48,9 @@ fn reachable_states(rules: Rules) -> List<State> {
     State { census, questions_left } = states[at]
     at += 1
     if census.sum() <= 1 or questions_left == 0 { continue }
-    for outcome in outcomes(census, even_share(census, questions_left, rules.lies)) {
+    for outcome in outcomes(census, even_share(census, questions_left, rules.lies_allowed)) {
       var next = outcome
-      next[rules.lies + 1..].fill(0)
+      next[rules.lies_allowed + 1..].fill(0)
       _ = states.push_unique(State { census: next, questions_left: questions_left - 1 })
     }
   }
@@ -72,8 +72,9 @@ test "in every possible game, no question could split the weight more evenly" {
   for state in reachable_states(rules) {
     census = state.census
     if census.sum() == 1 { continue }
-    weights = weights_of(state.questions_left - 1, rules.lies)
-    chosen = unevenness(census, even_share(census, state.questions_left, rules.lies), weights)
+    weights = weights_of(state.questions_left - 1, rules.lies_allowed)
+    chosen =
+      unevenness(census, even_share(census, state.questions_left, rules.lies_allowed), weights)
 
     // The two weights have a fixed sum, so if they differ by 1, they can't be made equal.
     if chosen > 1 { expect chosen == least_unevenness(census, weights) }

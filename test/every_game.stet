@@ -23,7 +23,7 @@ fn Walk.visit(edit self, candidates: Candidates) {
   if asked >= rules.promise() { panic("{asked} questions weren't enough") }
 
   blocks = game.blocks_of(candidates.runs)
-  var position = blocks.map(block => u32(4 * block.size + block.lies))
+  var position = blocks.map(block => u32(4 * block.size + block.contradictions))
   position.push(u32(asked))
   if not @seen.add(position) { return }
 
@@ -34,7 +34,8 @@ fn Walk.visit(edit self, candidates: Candidates) {
   if not (1 <= question.ranges.size <= 3) { panic("a question has {question.ranges.size} ranges") }
   @questions_by_ranges[question.ranges.size] += 1
 
-  share = weights.even_share(necklace.census_of(blocks), rules.promise() - asked, rules.lies)
+  share =
+    weights.even_share(necklace.census_of(blocks), rules.promise() - asked, rules.lies_allowed)
   if not divide(candidates.runs, question).has(share) { panic("a question misses the even share") }
 
   for is_yes in [true, false] {
@@ -52,8 +53,8 @@ fn divide(runs: [Run], question: Question) -> [Census; 2] {
       max(min(range.last, run.range.last) - max(range.first, run.range.first) + 1, 0)
     })
 
-    inside[run.lies] += overlap
-    outside[run.lies] += run.range.size() - overlap
+    inside[run.contradictions] += overlap
+    outside[run.contradictions] += run.range.size() - overlap
   }
 
   [inside, outside]

@@ -15,7 +15,7 @@ pub proof fn runs_list_the_survivors(candidates: Candidates) {
   runs_list_the_survivors_below(
     candidates.runs,
     candidates.transcript,
-    candidates.rules.lies,
+    candidates.rules.lies_allowed,
     candidates.rules.top + 1,
   )
   unfold survivors(candidates.rules, candidates.transcript)
@@ -24,7 +24,7 @@ pub proof fn runs_list_the_survivors(candidates: Candidates) {
 proof fn runs_list_the_survivors_below(runs: [Run], transcript: [Answer], allowed: Lies, end: Int) {
   require 1 <= end <= highest + 1, is_in_order(runs)
   require every run in runs {
-    is_counted(run, transcript) and run.range.last < end and run.lies <= allowed
+    is_counted(run, transcript) and run.range.last < end and run.contradictions <= allowed
   }
 
   require every number in 1..end {

@@ -13,7 +13,8 @@ pub spec fn kinds_in(runs: [Run]) -> [Int] {
   claim result.size == numbers_in(runs).size
 
   last = runs.last() else return []
-  kinds_in(runs[..runs.size - 1]) + range_list(0, last.range.size()).map(_ => Int(last.lies))
+  kinds_in(runs[..runs.size - 1])
+    + range_list(0, last.range.size()).map(_ => Int(last.contradictions))
 }
 
 proof fn numbers_start_with(runs: [Run], count: Int) {
@@ -27,7 +28,7 @@ proof fn numbers_start_with(runs: [Run], count: Int) {
 proof fn survivors_are_in_order(rules: Rules, transcript: [Answer]) {
   claim is_rising(survivors(rules, transcript))
 
-  survivors_below_are_in_order(transcript, rules.lies, rules.top + 1)
+  survivors_below_are_in_order(transcript, rules.lies_allowed, rules.top + 1)
   unfold survivors(rules, transcript)
 }
 
@@ -43,7 +44,9 @@ proof fn survivors_below_are_in_order(transcript: [Answer], allowed: Lies, end: 
 
 proof fn kinds_are_counted(runs: [Run], transcript: [Answer]) {
   require every run in runs {
-    every number in run.range.first..=run.range.last { lies_about(transcript, number) == run.lies }
+    every number in run.range.first..=run.range.last {
+      lies_about(transcript, number) == run.contradictions
+    }
   }
 
   decreases runs.size

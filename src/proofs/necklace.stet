@@ -24,7 +24,7 @@ spec fn is_easy(search: Search, at: Int) -> Bool {
 
 // The block fits on this side, or on neither. That's always so of one side or the other.
 spec fn can_start(search: Search, at: Int, side: Side) -> Bool {
-  Block { size, lies } = search.blocks.get(at) else return true
+  Block { size, contradictions: lies } = search.blocks.get(at) else return true
   search.room[side][lies] >= size or search.room[1 - side][lies] < size
 }
 
@@ -32,7 +32,7 @@ spec fn can_start(search: Search, at: Int, side: Side) -> Bool {
 spec fn given(search: Search, at: Int, lies: Lies) -> Int {
   block = search.blocks.get(at) else return 0
   placement = search.placements.get(at) else return 0
-  if block.lies != lies { return 0 }
+  if block.contradictions != lies { return 0 }
   if placement.is_split { return 1 + search.room[0][lies] }
   if placement.side == 0 { block.size } else { 0 }
 }
@@ -48,7 +48,7 @@ spec fn given_from(search: Search, at: Int, lies: Lies) -> Int {
 spec fn splits_add_up(search: Search, at: Int) -> Bool {
   every i, block in search.blocks {
     if at <= i < search.placements.size and search.placements[i].is_split {
-      search.room[0][block.lies] + search.room[1][block.lies] + 2 == block.size
+      search.room[0][block.contradictions] + search.room[1][block.contradictions] + 2 == block.size
     }
   }
 }
@@ -109,9 +109,9 @@ proof fn block_is_divided(
   decreases size
 
   spec in_head = min(size, head)
-  claim count_on(row + range_list(0, size).map(_ => Int(block.lies)), cuts, side, lies)
+  claim count_on(row + range_list(0, size).map(_ => Int(block.contradictions)), cuts, side, lies)
     == count_on(row, cuts, side, lies)
-      + if block.lies != lies {
+      + if block.contradictions != lies {
         0
       } else if leading.size % 2 == side {
         in_head

@@ -4,7 +4,7 @@ part of game
 
 // No two neighbors are of the same kind.
 pub spec fn are_joined(blocks: [Block]) -> Bool {
-  every i in 1..blocks.size { blocks[i - 1].lies != blocks[i].lies }
+  every i in 1..blocks.size { blocks[i - 1].contradictions != blocks[i].contradictions }
 }
 
 pub spec fn are_at_same_position(a: Candidates, b: Candidates) -> Bool {
@@ -44,7 +44,7 @@ pub proof fn games_go_on_alike(
 
   runs_list_the_survivors(a)
   same_position_means_same_blocks(a, b)
-  cuts = cuts_for(blocks_of(a.runs), a.questions_left(), a.rules.lies)
+  cuts = cuts_for(blocks_of(a.runs), a.questions_left(), a.rules.lies_allowed)
   question_follows_the_cuts(a)
   question_follows_the_cuts(b)
   cuts_decide_the_next_row(a, cuts, answer_a, next_a)
@@ -56,7 +56,7 @@ proof fn question_follows_the_cuts(candidates: Candidates) {
   require next_question(candidates) returns _
 
   spec cuts =
-    cuts_for(blocks_of(candidates.runs), candidates.questions_left(), candidates.rules.lies)
+    cuts_for(blocks_of(candidates.runs), candidates.questions_left(), candidates.rules.lies_allowed)
   claim follows(next_question(candidates), cuts, candidates.rules, candidates.transcript)
   claim next_question(candidates).ranges.size == cuts.size / 2
 
@@ -85,9 +85,9 @@ proof fn last_block_is_the_last_stretch(blocks: [Block]) {
   claim if blocks.last() is some(last) {
     start = row.size - last.size
     start >= 0
-      and row[row.size - 1] == last.lies
-      and (start == 0 or row[start - 1] != last.lies)
-      and every rank in start..row.size { row[rank] == last.lies }
+      and row[row.size - 1] == last.contradictions
+      and (start == 0 or row[start - 1] != last.contradictions)
+      and every rank in start..row.size { row[rank] == last.contradictions }
   }
 }
 
@@ -100,7 +100,8 @@ spec fn row_after(row: [Int], cuts: [Int], is_yes: Bool, allowed: Lies) -> [Int]
 proof fn cuts_decide_the_next_row(now: Candidates, cuts: [Int], answer: Answer, next: Candidates) {
   require follows(answer.question, cuts, now.rules, now.transcript), next.rules == now.rules
   claim if next.transcript == now.transcript + [answer] {
-    kinds_in(next.runs) == row_after(kinds_in(now.runs), cuts, answer.is_yes, now.rules.lies)
+    kinds_in(next.runs)
+      == row_after(kinds_in(now.runs), cuts, answer.is_yes, now.rules.lies_allowed)
   } by {
     runs_list_the_survivors(now)
     kinds_are_counted(now.runs, now.transcript)
@@ -111,13 +112,13 @@ proof fn cuts_decide_the_next_row(now: Candidates, cuts: [Int], answer: Answer, 
       cuts,
       now.transcript,
       answer,
-      now.rules.lies,
+      now.rules.lies_allowed,
     )
     the_dropped_stay_dropped(
       range_list(1, now.rules.top + 1),
       now.transcript,
       answer,
-      now.rules.lies,
+      now.rules.lies_allowed,
     )
     unfold survivors(now.rules, now.transcript)
     unfold survivors(next.rules, next.transcript)

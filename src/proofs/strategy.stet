@@ -40,7 +40,11 @@ fn Course.new(take rows: List<Row>) -> Course {
 }
 
 fn start_of(rules: Rules) -> State {
-  State { census: [rules.top, 0, 0, 0], questions_left: rules.promise(), allowed: rules.lies }
+  State {
+    census: [rules.top, 0, 0, 0],
+    questions_left: rules.promise(),
+    allowed: rules.lies_allowed,
+  }
 }
 
 // The census after an answer that these survivors agree with, and the others don't.
@@ -123,7 +127,7 @@ spec fn state_after(rules: Rules, transcript: [Answer]) -> State {
   State {
     census: census_after(rules, transcript),
     questions_left: rules.promise() - transcript.size,
-    allowed: rules.lies,
+    allowed: rules.lies_allowed,
   }
 }
 
@@ -131,7 +135,10 @@ pub proof fn starts_on_course(rules: Rules, transcript: [Answer]) {
   require transcript.size == 0
   claim is_on_course(rules, transcript) and survivors(rules, transcript).size == rules.top
 
-  filter_all(range_list(1, rules.top + 1), number => lies_about(transcript, number) <= rules.lies)
+  filter_all(
+    range_list(1, rules.top + 1),
+    number => lies_about(transcript, number) <= rules.lies_allowed,
+  )
   unfold survivors(rules, transcript)
   prove every number in survivors(rules, transcript) { lies_about(transcript, number) == 0 }
 
@@ -161,8 +168,11 @@ pub proof fn has_a_question_left(rules: Rules, transcript: [Answer]) {
 proof fn answer_moves_the_census(rules: Rules, transcript: [Answer], answer: Answer) {
   spec census = census_after(rules, transcript)
   spec inside = share_in(rules, transcript, answer.question)
-  claim census_after(rules, transcript + [answer])
-    == outcome(census, if answer.is_yes { inside } else { rest_of(census, inside) }, rules.lies)
+  claim census_after(rules, transcript + [answer]) == outcome(
+    census,
+    if answer.is_yes { inside } else { rest_of(census, inside) },
+    rules.lies_allowed,
+  )
 
   answer_moves_a_kind(rules, transcript, answer, 0)
   answer_moves_a_kind(rules, transcript, answer, 1)
@@ -177,7 +187,7 @@ proof fn answer_moves_a_kind(rules: Rules, transcript: [Answer], answer: Answer,
   spec stay = count_inside(rules, transcript, answer.question, lies)
   spec come = count_inside(rules, transcript, answer.question, lies - 1)
   claim count_kind(rules, transcript + [answer], lies)
-    == if lies > rules.lies {
+    == if lies > rules.lies_allowed {
       0
     } else if answer.is_yes {
       stay + count_kind(rules, transcript, lies - 1) - come
@@ -185,7 +195,7 @@ proof fn answer_moves_a_kind(rules: Rules, transcript: [Answer], answer: Answer,
       count_kind(rules, transcript, lies) - stay + come
     }
 
-  answer_moves_numbers(range_list(1, rules.top + 1), transcript, answer, rules.lies, lies)
+  answer_moves_numbers(range_list(1, rules.top + 1), transcript, answer, rules.lies_allowed, lies)
   unfold survivors(rules, transcript)
   unfold survivors(rules, transcript + [answer])
 }
