@@ -1,7 +1,7 @@
 // The numbers that the player may still be thinking of, kept as ranges.
 part proofs/candidates
 
-import ./question { Range, highest }
+import ./question { Range, max_top }
 import ./rules { Lies, Rules }
 import ./transcript { Answer, lies_about, survivors }
 
@@ -55,7 +55,7 @@ pub fn Candidates.record(edit self, take answer: Answer) {
 
   spec before = @transcript
   spec after = @transcript + [answer]
-  prove every number in 1..=highest {
+  prove every number in 1..=max_top {
     lies_about(after, number) == lies_about(before, number) + Int(answer.contradicts(number))
   }
 
@@ -125,7 +125,7 @@ fn add_run(edit runs: List<Run>, run: Run, transcript: ProofOnly<List<Answer>>) 
       or any earlier in old runs { kept.contradictions == earlier.contradictions }
   }
 
-  claim every number in 1..=highest {
+  claim every number in 1..=max_top {
     if covers(old runs, number) or run.range.has(number) { covers(runs, number) }
   }
 

@@ -13,7 +13,7 @@ fn runs_of(candidates: Candidates) -> List<(Int, Int, Int)> {
 test "a number survives three contradictions, but not four" {
   var candidates = Candidates.new(Rules {})
   for _ in 0..3 { candidates.record(reply(true, 7, 7)) }
-  expect runs_of(candidates) == [(1, 6, 3), (7, 7, 0), (8, highest, 3)]
+  expect runs_of(candidates) == [(1, 6, 3), (7, 7, 0), (8, max_top, 3)]
   expect candidates.sole_survivor() is none
 
   candidates.record(reply(true, 7, 7))
@@ -25,13 +25,13 @@ test "neighbors are joined when their counts come level" {
   var candidates = Candidates.new(Rules {})
   candidates.record(reply(true, 100, 200))
   candidates.record(reply(false, 100, 200))
-  expect runs_of(candidates) == [(1, highest, 1)]
+  expect runs_of(candidates) == [(1, max_top, 1)]
 }
 
 test "one run of two numbers has no sole survivor" {
   var candidates = Candidates.new(Rules {})
-  for _ in 0..4 { candidates.record(reply(true, highest - 1, highest)) }
-  expect runs_of(candidates) == [(highest - 1, highest, 0)]
+  for _ in 0..4 { candidates.record(reply(true, max_top - 1, max_top)) }
+  expect runs_of(candidates) == [(max_top - 1, max_top, 0)]
   expect candidates.sole_survivor() is none
 }
 
@@ -49,7 +49,7 @@ test "a number falls at one lie more than its game allows" {
 
 // The ranges may overlap or be out of order, which the sphinx's own never are.
 test "the runs agree with a count for each number" (replies: List<(List<(Edge, Edge)>, Bool)>) {
-  rules = Rules { top: each(10, highest), lies_allowed: each(0, 1, 2, 3) }
+  rules = Rules { top: each(10, max_top), lies_allowed: each(0, 1, 2, 3) }
   var candidates = Candidates.new(rules), counts = [0; 14]
   for (edges, is_yes) in replies {
     ranges = edges.map(((a, b)) => range(min(a, b), max(a, b)))

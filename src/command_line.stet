@@ -89,12 +89,13 @@ fn parse_request(options: Options) -> Request {
 
 // Takes every value that was given for each option, so that a later one can't hide an earlier one.
 fn parse_rules(top_words: [Text], lies_words: [Text]) -> Rules {
-  // No value is ignored, and an option that isn't given has its default.
+  // No value is ignored.
   claim if succeeds {
     (every word in top_words { spells(word, result.top) })
       and every word in lies_words { spells(word, result.lies_allowed) }
   }
 
+  // An option that isn't given has the owner's default, whatever the constants say.
   claim if succeeds and top_words.is_empty() { result.top == 1_000_000 }
   claim if succeeds and lies_words.is_empty() { result.lies_allowed == 3 }
 

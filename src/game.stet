@@ -4,8 +4,8 @@ part proofs/game, proofs/positions
 import ./candidates { Candidates, Run, numbers_in, runs_list_the_survivors }
 import ./necklace { Block, beads, count_in, count_on, gives, side_of, size_of }
 import ./proofs/strategy { is_on_course }
-import ./question { Number, Question, Range, highest }
-import ./rules { Lies, QuestionsLeft, Rules }
+import ./question { Number, Question, Range, max_top }
+import ./rules { Lies, QuestionsLeft, Rules, max_lies }
 import ./transcript { Answer, false_answers, lies_about, survivors }
 import ./weights { census_after, share_in, splits_best }
 
@@ -118,7 +118,7 @@ pub spec fn holds_even_share(rules: Rules, transcript: [Answer], question: Quest
   census = census_after(rules, transcript)
   share = weights.even_share(census, rules.promise() - transcript.size, rules.lies_allowed)
   inside = share_in(rules, transcript, question)
-  inside == share or every lies in 0..=3 { inside[lies] == census[lies] - share[lies] }
+  inside == share or every lies in 0..=max_lies { inside[lies] == census[lies] - share[lies] }
 }
 
 // A range is open just when it holds the highest survivor and a lower one. Any other range ends at
@@ -179,14 +179,14 @@ fn open_last_range(edit question: Question, candidates: Candidates) {
 
   proof runs_list_the_survivors(candidates)
   proof survivors_are_in_order(candidates.rules, candidates.transcript)
-  highest_run = candidates.runs.last() else return
+  last_run = candidates.runs.last() else return
   edit range = question.ranges.last() else return
-  if range.size() > 1 and range.last == highest_run.range.last { range.last = candidates.rules.top }
+  if range.size() > 1 and range.last == last_run.range.last { range.last = candidates.rules.top }
 }
 
 // Returns an even number of cuts, which set the even share apart from the rest.
 fn cuts_for(blocks: [Block], questions_left: QuestionsLeft, allowed: Lies) -> List<Int> {
-  proved require size_of(blocks) <= highest
+  proved require size_of(blocks) <= max_top
   spec share = weights.even_share(necklace.census_of(blocks), questions_left, allowed)
   claim gives(blocks, result, 0, share) or gives(blocks, result, 1, share)
   claim is_rising(result) and result.size % 2 == 0
@@ -203,7 +203,7 @@ fn cuts_for(blocks: [Block], questions_left: QuestionsLeft, allowed: Lies) -> Li
   proof kinds_fill_the_row(blocks)
   prove census.sum() == size_of(blocks)
   if cuts.size % 2 == 1 { cuts.push(census.sum()) }
-  prove every lies in 0..=3 {
+  prove every lies in 0..=max_lies {
     count_on(beads(blocks), cuts, 0, lies) == count_on(beads(blocks), inner_cuts, 0, lies)
       and count_on(beads(blocks), cuts, 1, lies) == count_on(beads(blocks), inner_cuts, 1, lies)
   } by {
@@ -243,7 +243,7 @@ fn question_between(runs: [Run], cuts: [Int]) -> Question {
 
 // Closes the gaps that dropped numbers have left, which joins some runs of the same kind.
 pub fn blocks_of(runs: [Run]) -> List<Block> {
-  proved require numbers_in(runs).size <= highest
+  proved require numbers_in(runs).size <= max_top
   claim beads(result) == kinds_in(runs) and are_joined(result)
   claim never panics
 

@@ -27,7 +27,7 @@ test "it names the number and the lies" (secret: Number, lying_turns: LyingTurns
 }
 
 test "the numbers at the edges, with lies first, last or not at all" {
-  secret = each(1, 2, 500_000, 500_001, highest - 1, highest)
+  secret = each(1, 2, 500_000, 500_001, max_top - 1, max_top)
   check_game(Rules {}, secret, [])
   check_game(Rules {}, secret, [0, 1, 2])
   check_game(Rules {}, secret, [25, 26, 27])
@@ -52,7 +52,7 @@ test "whatever is answered, each question holds the even share or the rest" (ans
   rules = each(all_rules)
   _ = play(rules, (question, candidates) => {
     asked = candidates.transcript.size
-    census = census_within(candidates.runs, [Range { first: 1, last: highest }])
+    census = census_within(candidates.runs, [Range { first: 1, last: max_top }])
     inside = census_within(candidates.runs, question.ranges)
     share = weights.even_share(census, rules.promise() - asked, rules.lies_allowed)
     expect inside == share or [0, 1, 2, 3].all(lies => inside[lies] + share[lies] == census[lies])

@@ -5,7 +5,7 @@
 // number of beads of each color. Fewer cuts mean fewer ranges for the player to read.
 part proofs/necklace
 
-import ./question { Number, highest }
+import ./question { Number, max_top }
 import ./rules { Lies, max_lies }
 import ./weights { Census }
 
@@ -67,7 +67,7 @@ pub spec fn are_inside(cuts: [Int], size: Int) -> Bool {
 }
 
 pub fn census_of(blocks: [Block]) -> Census {
-  proved require size_of(blocks) <= highest
+  proved require size_of(blocks) <= max_top
   claim every lies in 0..=max_lies { result[lies] == count_in(blocks, lies) }
   claim never panics
 
@@ -79,7 +79,7 @@ pub fn census_of(blocks: [Block]) -> Census {
 // Returns the number of survivors before each cut, in order. Either the odd pieces or the even ones
 // add up to the share.
 pub fn fewest_cuts(blocks: [Block], share: Census) -> List<Int> {
-  proved require size_of(blocks) <= highest
+  proved require size_of(blocks) <= max_top
   proved require every lies in 0..=max_lies { 0 <= share[lies] <= count_in(blocks, lies) }
   claim are_inside(result, size_of(blocks))
   claim gives(blocks, result, 0, share) or gives(blocks, result, 1, share)
@@ -183,7 +183,7 @@ inline fn Search.place_next(edit self, at: Int, side: Side, cuts_left: Int) -> B
 // Reads the cuts from a search that has succeeded.
 fn Search.cuts(self) -> List<Int> {
   proved require is_ready(self, @blocks.size) and splits_add_up(self, 0)
-  proved require size_of(@blocks) <= highest
+  proved require size_of(@blocks) <= max_top
   claim are_inside(result, size_of(@blocks))
   claim every lies in 0..=max_lies {
     count_on(beads(@blocks), result, first_side(self), lies) == given_from(self, 0, lies)

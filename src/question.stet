@@ -1,8 +1,9 @@
 // The numbers that a player may think of, and the questions that are asked about them.
 
-pub const highest = 1_000_000
+// No game has a higher top than this.
+pub const max_top = 1_000_000
 
-pub type Number = Int where 1 <= it <= highest
+pub type Number = Int where 1 <= it <= max_top
 
 // Both ends are included.
 pub data Range { first: Number, last: Number } where first <= last
@@ -31,7 +32,7 @@ pub fn Question.alike_until(self, first: Number) -> Number {
   claim first <= result
   claim every number in first..=result { @has(number) == @has(first) }
 
-  var last: Number = highest
+  var last: Number = max_top
   for range in @ranges {
     if first < range.first {
       last = min(last, range.first - 1)

@@ -7,7 +7,7 @@ test "a range includes both of its ends" {
 }
 
 test "numbers are alike until the next edge" {
-  firsts: List<Number> = [1, 9, 10, 20, 21, 30, 31, highest]
+  firsts: List<Number> = [1, 9, 10, 20, 21, 30, 31, max_top]
   expect firsts.map(first => Int(two_ranges().alike_until(first)))
-    == [9, 9, 20, 20, 29, 30, highest, highest]
+    == [9, 9, 20, 20, 29, 30, max_top, max_top]
 }

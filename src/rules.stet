@@ -1,5 +1,5 @@
 // The games that a player may choose from.
-import ./question { Number, highest }
+import ./question { Number, max_top }
 
 // No game allows more lies than this, or takes more questions.
 pub const max_lies = 3
@@ -10,7 +10,7 @@ pub type Lies = Int where 0 <= it <= max_lies
 pub type QuestionsLeft = Int where 1 <= it <= max_questions
 
 // The player thinks of a number from 1 to `top`.
-pub data Rules { top: Top = highest, lies_allowed: Lies = max_lies }
+pub data Rules { top: Top = max_top, lies_allowed: Lies = max_lies }
 
 // The most questions that the sphinx will ask. No strategy could promise fewer.
 pub fn Rules.promise(self) -> QuestionsLeft { promises(@top)[@lies_allowed] }

@@ -1,4 +1,4 @@
-import ./question { highest }
+import ./question { max_top }
 import ./rules { all_rules }
 import ./transcript { Answer }
 
@@ -15,8 +15,8 @@ test "a reply may have capitals and spaces, but nothing else" {
 }
 
 test "an appeal needs a number that could have been thought of" {
-  expect parse_number(each("1000000", " 1,000,000 "), highest) == highest
-  expect parse_number(each("0", "-1", "1000001", "1.5", ",", "99999999999999999999"), highest)
+  expect parse_number(each("1000000", " 1,000,000 "), max_top) == max_top
+  expect parse_number(each("0", "-1", "1000001", "1.5", ",", "99999999999999999999"), max_top)
     is none
   expect parse_number(each("1000", "1,000"), 1000) == 1000
   expect parse_number(each("0", "1001", "1,001"), 1000) is none
@@ -38,8 +38,8 @@ test "a number is understood just when it has all of its commas in place, or non
 
   groups = typed.split(',').map(group => group.size)
   is_clear = groups.size == 1 or (1 <= groups[0] <= 3 and groups[1..].all(size => size == 3))
-  expect parse_number(typed, highest) == if is_clear { some(number) } else { none }
-  expect parse_number(number.with_commas(), highest) == number
+  expect parse_number(typed, max_top) == if is_clear { some(number) } else { none }
+  expect parse_number(number.with_commas(), max_top) == number
 }
 
 test "one range takes one line, and several are lined up" {

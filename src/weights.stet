@@ -4,7 +4,7 @@
 // questions. Each way is a different string of answers, so q questions can only settle a total
 // weight of 2^q. The weights after a yes and after a no add up to the weight before the question,
 // so the best that a question can do is to halve it.
-import ./question { Question, highest }
+import ./question { Question, max_top }
 import ./rules { Lies, QuestionsLeft, Rules, max_lies, max_questions }
 import ./transcript { Answer, lies_about, survivors }
 
@@ -31,7 +31,7 @@ pub spec fn share_in(rules: Rules, transcript: [Answer], question: Question) -> 
 }
 
 pub spec fn count_kind(rules: Rules, transcript: [Answer], lies: Int) -> Int {
-  claim 0 <= result <= highest
+  claim 0 <= result <= max_top
 
   survivors(rules, transcript).count(number => lies_about(transcript, number) == lies)
 }
@@ -106,7 +106,7 @@ pub fn swings_for(questions_left: QuestionsLeft, allowed: Lies) -> Swings {
 // proofs/strategy.stet shows.
 pub fn even_share(census: Census, questions_left: QuestionsLeft, allowed: Lies) -> Census {
   require census.all(count => count >= 0)
-  proved require every count in census { 0 <= count <= highest }
+  proved require every count in census { 0 <= count <= max_top }
   claim every lies in 0..=max_lies { 0 <= result[lies] <= census[lies] }
   claim result == chosen_share(census, questions_left, allowed)
   claim never panics
@@ -118,7 +118,7 @@ pub fn even_share(census: Census, questions_left: QuestionsLeft, allowed: Lies) 
   var tilt = 0  // This is the weight after a yes, less the weight after a no.
   for lies, count in census {
     // No swing is over 5,000, so nothing here overflows.
-    invariant -lies * 5000 * highest <= tilt <= lies * 5000 * highest
+    invariant -lies * 5000 * max_top <= tilt <= lies * 5000 * max_top
     invariant tilt == tilt_before(census, swings, lies)
 
     swing = swings[lies]

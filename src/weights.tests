@@ -1,7 +1,7 @@
 // Whatever the player says, the sphinx's next share depends only on the census and the number of
 // questions left in that game. Few such states can be reached, so these tests cover every possible
 // game.
-import ./question { highest }
+import ./question { max_top }
 import ./rules { all_rules }
 
 data State { census: Census, questions_left: Int }
@@ -65,7 +65,7 @@ test "every possible game is down to exactly one number within her promise" {
   expect states.any(state => state.questions_left == 0)
 }
 
-test "32 questions couldn't be enough" { expect highest * ways(32, 3) > 1 << 32 }
+test "32 questions couldn't be enough" { expect max_top * ways(32, 3) > 1 << 32 }
 
 test "in every possible game, no question could split the weight more evenly" {
   rules = each(all_rules)
@@ -102,7 +102,7 @@ fn least_unevenness(census: Census, weights: Census) -> Int {
 }
 
 test "lighter survivors make up for an odd heavy one" {
-  expect even_share([highest, 0, 0, 0], 33, 3) == [500_000, 0, 0, 0]
+  expect even_share([max_top, 0, 0, 0], 33, 3) == [500_000, 0, 0, 0]
 
   // The one with no lies has a swing of 84, and the others have swings of 36, 9 and 1.
   expect even_share([1, 1, 4, 20], 10, 3) == [1, 0, 0, 4]

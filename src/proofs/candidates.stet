@@ -22,7 +22,7 @@ pub proof fn runs_list_the_survivors(candidates: Candidates) {
 }
 
 proof fn runs_list_the_survivors_below(runs: [Run], transcript: [Answer], allowed: Lies, end: Int) {
-  require 1 <= end <= highest + 1, is_in_order(runs)
+  require 1 <= end <= max_top + 1, is_in_order(runs)
   require every run in runs {
     is_counted(run, transcript) and run.range.last < end and run.contradictions <= allowed
   }

@@ -33,7 +33,7 @@ proof fn survivors_are_in_order(rules: Rules, transcript: [Answer]) {
 }
 
 proof fn survivors_below_are_in_order(transcript: [Answer], allowed: Lies, end: Int) {
-  require 1 <= end <= highest + 1
+  require 1 <= end <= max_top + 1
   decreases end
 
   spec below = range_list(1, end).filter(number => lies_about(transcript, number) <= allowed)
@@ -51,7 +51,7 @@ proof fn kinds_are_counted(runs: [Run], transcript: [Answer]) {
 
   decreases runs.size
   claim every rank, number in numbers_in(runs) {
-    1 <= number <= highest and kinds_in(runs)[rank] == lies_about(transcript, number)
+    1 <= number <= max_top and kinds_in(runs)[rank] == lies_about(transcript, number)
   }
 
   if runs.size > 0 { kinds_are_counted(runs[..runs.size - 1], transcript) }
@@ -70,7 +70,7 @@ proof fn blocks_match_the_transcript(candidates: Candidates, blocks: [Block]) {
   spec rules = candidates.rules
   spec transcript = candidates.transcript
   claim beads(blocks) == survivors(rules, transcript).map(number => lies_about(transcript, number))
-  claim every lies in 0..=3 {
+  claim every lies in 0..=max_lies {
     count_in(blocks, lies) == weights.count_kind(rules, transcript, lies)
   } by {
     beads_are_counted(blocks, lies)
@@ -115,7 +115,7 @@ proof fn sides_match_the_question(
   question: Question,
   lies: Int,
 ) {
-  require row.size == numbers.size, every number in numbers { 1 <= number <= highest }
+  require row.size == numbers.size, every number in numbers { 1 <= number <= max_top }
   require every rank, number in numbers {
     row[rank] == lies_about(transcript, number)
       and question.has(number) == (side_of(cuts, rank) == 1)
@@ -156,7 +156,7 @@ proof fn question_holds_a_side(
 
   require beads(blocks) == kinds_in(candidates.runs), follows(question, cuts, rules, transcript)
 
-  claim every lies in 0..=3 {
+  claim every lies in 0..=max_lies {
     census_after(rules, transcript)[lies] == count_in(blocks, lies)
       and share_in(rules, transcript, question)[lies] == count_on(beads(blocks), cuts, 1, lies)
       and count_on(beads(blocks), cuts, 0, lies) + count_on(beads(blocks), cuts, 1, lies)

@@ -6,8 +6,8 @@ spec fn is_ready(search: Search, at: Int) -> Bool {
   0 <= at <= search.blocks.size
     and search.placements.size == search.blocks.size
     and every lies in 0..=max_lies {
-      0 <= search.room[0][lies] <= highest
-        and 0 <= search.room[1][lies] <= highest
+      0 <= search.room[0][lies] <= max_top
+        and 0 <= search.room[1][lies] <= max_top
         and (search.has_split[lies]
           or search.room[0][lies] + search.room[1][lies] == count_in(search.blocks[at..], lies))
     }

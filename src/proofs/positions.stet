@@ -15,7 +15,7 @@ pub spec fn are_at_same_position(a: Candidates, b: Candidates) -> Bool {
 
 pub proof fn same_position_means_same_blocks(a: Candidates, b: Candidates) {
   require a.rules == b.rules, a.transcript.size == b.transcript.size
-  require numbers_in(a.runs).size <= highest, numbers_in(b.runs).size <= highest
+  require numbers_in(a.runs).size <= max_top, numbers_in(b.runs).size <= max_top
   claim are_at_same_position(a, b) == (blocks_of(a.runs) == blocks_of(b.runs))
 
   if are_at_same_position(a, b) {
@@ -52,7 +52,7 @@ pub proof fn games_go_on_alike(
 }
 
 proof fn question_follows_the_cuts(candidates: Candidates) {
-  require candidates.questions_left() > 0, numbers_in(candidates.runs).size <= highest
+  require candidates.questions_left() > 0, numbers_in(candidates.runs).size <= max_top
   require next_question(candidates) returns _
 
   spec cuts =
@@ -131,7 +131,7 @@ proof fn the_dropped_stay_dropped(
   answer: Answer,
   allowed: Lies,
 ) {
-  require every number in numbers { 1 <= number <= highest }
+  require every number in numbers { 1 <= number <= max_top }
   decreases numbers.size
 
   spec before = numbers.filter(number => lies_about(transcript, number) <= allowed)
@@ -151,7 +151,7 @@ proof fn numbers_follow_the_row(
   answer: Answer,
   allowed: Lies,
 ) {
-  require row.size == numbers.size, every number in numbers { 1 <= number <= highest }
+  require row.size == numbers.size, every number in numbers { 1 <= number <= max_top }
   require every rank, number in numbers {
     row[rank] == lies_about(transcript, number)
       and answer.question.has(number) == (side_of(cuts, rank) == 1)

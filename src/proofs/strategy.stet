@@ -5,8 +5,8 @@
 // Nothing in that list is taken on trust: the build then works out each state's share, and checks
 // that none is more even and that neither answer leads off the list. It's proved that a list which
 // passes has the claims of a Course. Nothing here runs during a game.
-import ../question { Question, highest }
-import ../rules { Lies, Rules, all_rules, max_questions }
+import ../question { Question, max_top }
+import ../rules { Lies, Rules, all_rules, max_lies, max_questions }
 import ../transcript { Answer, lies_about, survivors }
 import ../weights {
   Census, Swings, census_after, choose, count_inside, count_kind, imbalance, share_in, splits_best,
@@ -72,7 +72,7 @@ fn successor(state: State, agreeing: Census) -> State {
 }
 
 fn goes_on(state: State) -> Bool {
-  state.census.all(count => 0 <= count <= highest)
+  state.census.all(count => 0 <= count <= max_top)
     and standing(state.census) > 1
     and 1 <= state.questions_left <= max_questions
 }
@@ -182,7 +182,7 @@ proof fn answer_moves_the_census(rules: Rules, transcript: [Answer], answer: Ans
 }
 
 proof fn answer_moves_a_kind(rules: Rules, transcript: [Answer], answer: Answer, lies: Int) {
-  require 0 <= lies <= 3
+  require 0 <= lies <= max_lies
 
   spec stay = count_inside(rules, transcript, answer.question, lies)
   spec come = count_inside(rules, transcript, answer.question, lies - 1)
@@ -207,7 +207,7 @@ proof fn answer_moves_numbers(
   allowed: Lies,
   lies: Int,
 ) {
-  require 0 <= lies <= 3, every number in numbers { 1 <= number <= highest }
+  require 0 <= lies <= max_lies, every number in numbers { 1 <= number <= max_top }
   decreases numbers.size
 
   spec before = numbers.filter(number => lies_about(transcript, number) <= allowed)
@@ -361,7 +361,7 @@ spec fn weight_of(state: State) -> Int {
 }
 
 proof fn weights_differ_by_the_gap(state: State, inside: Census) {
-  require goes_on(state), every lies in 0..=3 { 0 <= inside[lies] <= state.census[lies] }
+  require goes_on(state), every lies in 0..=max_lies { 0 <= inside[lies] <= state.census[lies] }
 
   spec yes = weight_of(successor(state, inside))
   spec no = weight_of(successor(state, rest_of(state.census, inside)))
