@@ -118,7 +118,7 @@ pub spec fn holds_even_share(rules: Rules, transcript: [Answer], question: Quest
   census = census_after(rules, transcript)
   share = weights.even_share(census, rules.promise() - transcript.size, rules.lies_allowed)
   inside = share_in(rules, transcript, question)
-  inside == share or every lies in 0..=max_lies { inside[lies] == census[lies] - share[lies] }
+  inside == share or every kind in 0..=max_lies { inside[kind] == census[kind] - share[kind] }
 }
 
 // A range is open just when it holds the highest survivor and a lower one. Any other range ends at
@@ -203,15 +203,15 @@ fn cuts_for(blocks: [Block], questions_left: QuestionsLeft, allowed: Lies) -> Li
   proof kinds_fill_the_row(blocks)
   prove census.sum() == size_of(blocks)
   if cuts.size % 2 == 1 { cuts.push(census.sum()) }
-  prove every lies in 0..=max_lies {
-    count_on(beads(blocks), cuts, 0, lies) == count_on(beads(blocks), inner_cuts, 0, lies)
-      and count_on(beads(blocks), cuts, 1, lies) == count_on(beads(blocks), inner_cuts, 1, lies)
+  prove every kind in 0..=max_lies {
+    count_on(beads(blocks), cuts, 0, kind) == count_on(beads(blocks), inner_cuts, 0, kind)
+      and count_on(beads(blocks), cuts, 1, kind) == count_on(beads(blocks), inner_cuts, 1, kind)
   } by {
     // A cut at the very end changes nothing on side 0.
-    necklace.later_cuts_change_nothing(beads(blocks), inner_cuts, cuts, 0, lies)
+    necklace.later_cuts_change_nothing(beads(blocks), inner_cuts, cuts, 0, kind)
 
     // Nor does it on side 1.
-    necklace.later_cuts_change_nothing(beads(blocks), inner_cuts, cuts, 1, lies)
+    necklace.later_cuts_change_nothing(beads(blocks), inner_cuts, cuts, 1, kind)
   }
 
   cuts

@@ -1,8 +1,9 @@
 // Divides a row of survivors in two with as few cuts as possible.
 //
-// The weights say how many survivors of each kind to ask about, but not which. That's the problem
-// of splitting a necklace between two thieves, who take alternate pieces and each want a given
-// number of beads of each color. Fewer cuts mean fewer ranges for the player to read.
+// A survivor's kind is how many answers it contradicts. The weights say how many survivors of each
+// kind to ask about, but not which. That's the problem of splitting a necklace between two thieves,
+// who take alternate pieces and each want a given number of beads of each color. Fewer cuts mean
+// fewer ranges for the player to read.
 part proofs/necklace
 
 import ./question { Number, max_top }
@@ -31,10 +32,10 @@ type Search {
 pub spec fn size_of(blocks: [Block]) -> Int { blocks.sum(block => Int(block.size)) }
 
 // How many of the survivors are of this kind.
-pub spec fn count_in(blocks: [Block], lies: Int) -> Int {
+pub spec fn count_in(blocks: [Block], kind: Int) -> Int {
   claim 0 <= result <= size_of(blocks)
 
-  blocks.sum(block => if block.contradictions == lies { Int(block.size) } else { 0 })
+  blocks.sum(block => if block.contradictions == kind { Int(block.size) } else { 0 })
 }
 
 // The kind of each survivor in the row.
@@ -49,14 +50,14 @@ pub spec fn beads(blocks: [Block]) -> [Int] {
 pub spec fn side_of(cuts: [Int], rank: Int) -> Int { cuts.count(cut => cut <= rank) % 2 }
 
 // How many beads of this kind the cuts leave on this side.
-pub spec fn count_on(row: [Int], cuts: [Int], side: Int, lies: Int) -> Int {
+pub spec fn count_on(row: [Int], cuts: [Int], side: Int, kind: Int) -> Int {
   if row.size == 0 { return 0 }
   rank = row.size - 1
-  count_on(row[..rank], cuts, side, lies) + Int(row[rank] == lies and side_of(cuts, rank) == side)
+  count_on(row[..rank], cuts, side, kind) + Int(row[rank] == kind and side_of(cuts, rank) == side)
 }
 
 pub spec fn gives(blocks: [Block], cuts: [Int], side: Int, share: Census) -> Bool {
-  every lies in 0..=max_lies { count_on(beads(blocks), cuts, side, lies) == share[lies] }
+  every kind in 0..=max_lies { count_on(beads(blocks), cuts, side, kind) == share[kind] }
 }
 
 // The cuts are in order, and leave no piece empty.
@@ -68,7 +69,7 @@ pub spec fn are_inside(cuts: [Int], size: Int) -> Bool {
 
 pub fn census_of(blocks: [Block]) -> Census {
   proved require size_of(blocks) <= max_top
-  claim every lies in 0..=max_lies { result[lies] == count_in(blocks, lies) }
+  claim every kind in 0..=max_lies { result[kind] == count_in(blocks, kind) }
   claim never panics
 
   var census = [0; max_lies + 1]
@@ -80,20 +81,20 @@ pub fn census_of(blocks: [Block]) -> Census {
 // add up to the share.
 pub fn fewest_cuts(blocks: [Block], share: Census) -> List<Int> {
   proved require size_of(blocks) <= max_top
-  proved require every lies in 0..=max_lies { 0 <= share[lies] <= count_in(blocks, lies) }
+  proved require every kind in 0..=max_lies { 0 <= share[kind] <= count_in(blocks, kind) }
   claim are_inside(result, size_of(blocks))
   claim gives(blocks, result, 0, share) or gives(blocks, result, 1, share)
   claim never panics except ["deep recursion"]
   claim terminates
 
   var rest = census_of(blocks)
-  for lies, count in share {
-    invariant every kind in 0..=max_lies {
-      rest[kind] == count_in(blocks, kind) - if kind < lies { share[kind] } else { 0 }
+  for kind, count in share {
+    invariant every k in 0..=max_lies {
+      rest[k] == count_in(blocks, k) - if k < kind { share[k] } else { 0 }
     }
 
-    if not (0 <= count <= rest[lies]) { panic("a share has to be a part of the row") }
-    rest[lies] -= count
+    if not (0 <= count <= rest[kind]) { panic("a share has to be a part of the row") }
+    rest[kind] -= count
   }
 
   var search = Search {
@@ -136,15 +137,14 @@ fn Search.place(edit self, at: Int, side: Side, cuts_left: Int) -> Bool {
   claim never panics except ["deep recursion"]
   claim terminates
 
-  Block { size, contradictions: lies } = @blocks.get(at) else return true
+  Block { size, contradictions: kind } = @blocks.get(at) else return true
   other = 1 - side
-  prove every kind in 0..=max_lies {
-    count_in(@blocks[at..], kind)
-      == count_in(@blocks[at + 1..], kind) + if kind == lies { size } else { 0 }
+  prove every k in 0..=max_lies {
+    count_in(@blocks[at..], k) == count_in(@blocks[at + 1..], k) + if k == kind { size } else { 0 }
   }
 
-  if @room[side][lies] >= size {
-    @room[side][lies] -= size
+  if @room[side][kind] >= size {
+    @room[side][kind] -= size
     if @place_next(at, side, cuts_left) {
       spec placed = self
       @placements[at] = Placement { side, is_split: false }
@@ -152,14 +152,14 @@ fn Search.place(edit self, at: Int, side: Side, cuts_left: Int) -> Bool {
       return true
     }
 
-    @room[side][lies] += size
+    @room[side][kind] += size
   }
 
-  can_split = cuts_left > 0 and size > 1 and not @has_split[lies]
-  if can_split and @room[0][lies] > 0 and @room[1][lies] > 0 {
-    @room[0][lies] -= 1
-    @room[1][lies] -= 1
-    @has_split[lies] = true
+  can_split = cuts_left > 0 and size > 1 and not @has_split[kind]
+  if can_split and @room[0][kind] > 0 and @room[1][kind] > 0 {
+    @room[0][kind] -= 1
+    @room[1][kind] -= 1
+    @has_split[kind] = true
     if @place_next(at, other, cuts_left - 1) {
       spec placed = self
       @placements[at] = Placement { side, is_split: true }
@@ -167,9 +167,9 @@ fn Search.place(edit self, at: Int, side: Side, cuts_left: Int) -> Bool {
       return true
     }
 
-    @room[0][lies] += 1
-    @room[1][lies] += 1
-    @has_split[lies] = false
+    @room[0][kind] += 1
+    @room[1][kind] += 1
+    @has_split[kind] = false
   }
 
   false
@@ -185,8 +185,8 @@ fn Search.cuts(self) -> List<Int> {
   proved require is_ready(self, @blocks.size) and splits_add_up(self, 0)
   proved require size_of(@blocks) <= max_top
   claim are_inside(result, size_of(@blocks))
-  claim every lies in 0..=max_lies {
-    count_on(beads(@blocks), result, first_side(self), lies) == given_from(self, 0, lies)
+  claim every kind in 0..=max_lies {
+    count_on(beads(@blocks), result, first_side(self), kind) == given_from(self, 0, kind)
   }
 
   claim never panics
@@ -198,9 +198,9 @@ fn Search.cuts(self) -> List<Int> {
       before > 0 and (cuts.size + first_side(self)) % 2 == last_side
     }
 
-    invariant every lies in 0..=max_lies {
-      count_on(beads(@blocks[..at]), cuts, first_side(self), lies) + given_from(self, at, lies)
-        == given_from(self, 0, lies)
+    invariant every kind in 0..=max_lies {
+      count_on(beads(@blocks[..at]), cuts, first_side(self), kind) + given_from(self, at, kind)
+        == given_from(self, 0, kind)
     }
 
     spec earlier = cuts
@@ -209,11 +209,11 @@ fn Search.cuts(self) -> List<Int> {
     spec leading = cuts
     if is_split { cuts.push(before + 1 + @room[side][block.contradictions]) }
     spec head = if is_split { 1 + @room[side][block.contradictions] } else { Int(block.size) }
-    prove every lies in 0..=max_lies {
-      count_on(beads(@blocks[..at + 1]), cuts, first_side(self), lies)
-        == count_on(beads(@blocks[..at]), earlier, first_side(self), lies) + given(self, at, lies)
+    prove every kind in 0..=max_lies {
+      count_on(beads(@blocks[..at + 1]), cuts, first_side(self), kind)
+        == count_on(beads(@blocks[..at]), earlier, first_side(self), kind) + given(self, at, kind)
     } by {
-      later_cuts_change_nothing(beads(@blocks[..at]), earlier, cuts, first_side(self), lies)
+      later_cuts_change_nothing(beads(@blocks[..at]), earlier, cuts, first_side(self), kind)
       block_is_divided(
         beads(@blocks[..at]),
         block,
@@ -222,7 +222,7 @@ fn Search.cuts(self) -> List<Int> {
         cuts,
         head,
         first_side(self),
-        lies,
+        kind,
       )
     }
 

@@ -1,5 +1,8 @@
 // Berlekamp's volume weighting, which decides how many of the survivors to ask about.
 //
+// A survivor is a number that still stands, and its kind is how many answers it contradicts. So all
+// the survivors of one kind have the same number of lies left, and weigh the same.
+//
 // A survivor's weight is the number of ways that its remaining lies could fall among the remaining
 // questions. Each way is a different string of answers, so q questions can only settle a total
 // weight of 2^q. The weights after a yes and after a no add up to the weight before the question,
@@ -8,7 +11,7 @@ import ./question { Question, max_top }
 import ./rules { Lies, QuestionsLeft, Rules, max_lies, max_questions }
 import ./transcript { Answer, lies_about, survivors }
 
-// Item i is a number of survivors that contradict i answers.
+// Item i counts survivors of kind i, which contradict i answers.
 pub type Census = [Int; max_lies + 1]
 
 pub spec fn census_after(rules: Rules, transcript: [Answer]) -> Census {
@@ -30,17 +33,17 @@ pub spec fn share_in(rules: Rules, transcript: [Answer], question: Question) -> 
   ]
 }
 
-pub spec fn count_kind(rules: Rules, transcript: [Answer], lies: Int) -> Int {
+pub spec fn count_kind(rules: Rules, transcript: [Answer], kind: Int) -> Int {
   claim 0 <= result <= max_top
 
-  survivors(rules, transcript).count(number => lies_about(transcript, number) == lies)
+  survivors(rules, transcript).count(number => lies_about(transcript, number) == kind)
 }
 
-pub spec fn count_inside(rules: Rules, transcript: [Answer], question: Question, lies: Int) -> Int {
-  claim 0 <= result <= count_kind(rules, transcript, lies)
+pub spec fn count_inside(rules: Rules, transcript: [Answer], question: Question, kind: Int) -> Int {
+  claim 0 <= result <= count_kind(rules, transcript, kind)
 
   survivors(rules, transcript)
-    .count(number => lies_about(transcript, number) == lies and question.has(number))
+    .count(number => lies_about(transcript, number) == kind and question.has(number))
 }
 
 // The ways to tell at most this many lies: the next answer is either true or one of them.
@@ -84,7 +87,7 @@ fn pascals_triangle() -> [[Int; max_lies + 1]; max_questions + 1] {
   rows
 }
 
-// Item i is how much more a survivor with i lies weighs after an answer that it agrees with than
+// Item i is how much more a survivor of kind i weighs after an answer that it agrees with than
 // after the other.
 pub type Swings = [Int; max_lies + 1]
 
@@ -107,7 +110,7 @@ pub fn swings_for(questions_left: QuestionsLeft, allowed: Lies) -> Swings {
 pub fn even_share(census: Census, questions_left: QuestionsLeft, allowed: Lies) -> Census {
   require census.all(count => count >= 0)
   proved require every count in census { 0 <= count <= max_top }
-  claim every lies in 0..=max_lies { 0 <= result[lies] <= census[lies] }
+  claim every kind in 0..=max_lies { 0 <= result[kind] <= census[kind] }
   claim result == chosen_share(census, questions_left, allowed)
   claim never panics
 
@@ -116,18 +119,18 @@ pub fn even_share(census: Census, questions_left: QuestionsLeft, allowed: Lies) 
   swings = swings_for(questions_left, allowed)
   var share = [0; max_lies + 1]
   var tilt = 0  // This is the weight after a yes, less the weight after a no.
-  for lies, count in census {
+  for kind, count in census {
     // No swing is over 5,000, so nothing here overflows.
-    invariant -lies * 5000 * max_top <= tilt <= lies * 5000 * max_top
-    invariant tilt == tilt_before(census, swings, lies)
+    invariant -kind * 5000 * max_top <= tilt <= kind * 5000 * max_top
+    invariant tilt == tilt_before(census, swings, kind)
 
-    swing = swings[lies]
+    swing = swings[kind]
     prove 0 <= swing <= 5000
     if swing == 0 { continue }
 
     nearest_to_level = ((count + 1) * swing - tilt).floor_div(2 * swing)
-    share[lies] = nearest_to_level.clamp(0, count)
-    tilt += (2 * share[lies] - count) * swing
+    share[kind] = nearest_to_level.clamp(0, count)
+    tilt += (2 * share[kind] - count) * swing
   }
 
   share
@@ -154,19 +157,19 @@ pub spec fn chosen_share(census: Census, questions_left: QuestionsLeft, allowed:
   ]
 }
 
-spec fn greedy_count(census: Census, swings: Swings, lies: Int, tilt: Int) -> Int {
-  require 0 <= lies <= max_lies
+spec fn greedy_count(census: Census, swings: Swings, kind: Int, tilt: Int) -> Int {
+  require 0 <= kind <= max_lies
 
-  swing = swings[lies]
+  swing = swings[kind]
   if swing <= 0 { return 0 }
-  max(0, min(((census[lies] + 1) * swing - tilt).floor_div(2 * swing), census[lies]))
+  max(0, min(((census[kind] + 1) * swing - tilt).floor_div(2 * swing), census[kind]))
 }
 
-spec fn tilt_before(census: Census, swings: Swings, lies: Int) -> Int {
-  require 0 <= lies <= max_lies + 1
+spec fn tilt_before(census: Census, swings: Swings, kind: Int) -> Int {
+  require 0 <= kind <= max_lies + 1
 
-  if lies == 0 { return 0 }
-  kind = lies - 1
-  tilt = tilt_before(census, swings, kind)
-  tilt + (2 * greedy_count(census, swings, kind, tilt) - census[kind]) * swings[kind]
+  if kind == 0 { return 0 }
+  previous = kind - 1
+  tilt = tilt_before(census, swings, previous)
+  tilt + (2 * greedy_count(census, swings, previous, tilt) - census[previous]) * swings[previous]
 }

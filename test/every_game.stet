@@ -2,8 +2,10 @@
 // go.
 //
 // There are billions of games, but the sphinx's choices depend only on the turn and on the order of
-// the survivors' kinds. Games that agree on those go on alike, so one of them stands for the rest.
-// That's proved in src/proofs/positions.stet, and `game.play` is proved to ask what this walk does.
+// the survivors' kinds, which are how many answers each contradicts. Games that agree on those go
+// on alike, so one of them stands for the rest. That's proved in src/proofs/positions.stet, and
+// `game.play` is proved to ask what this walk does.
+//
 // The limits of three ranges and 21 blocks rest on this walk. Its other checks back up the proofs.
 import /src/candidates { Candidates, Run }
 import /src/game

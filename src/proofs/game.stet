@@ -57,11 +57,11 @@ proof fn kinds_are_counted(runs: [Run], transcript: [Answer]) {
   if runs.size > 0 { kinds_are_counted(runs[..runs.size - 1], transcript) }
 }
 
-proof fn beads_are_counted(blocks: [Block], lies: Int) {
+proof fn beads_are_counted(blocks: [Block], kind: Int) {
   decreases blocks.size
-  claim beads(blocks).count(bead => bead == lies) == count_in(blocks, lies)
+  claim beads(blocks).count(bead => bead == kind) == count_in(blocks, kind)
 
-  if blocks.last() is some(last) { beads_are_counted(blocks[..blocks.size - 1], lies) }
+  if blocks.last() is some(last) { beads_are_counted(blocks[..blocks.size - 1], kind) }
 }
 
 proof fn blocks_match_the_transcript(candidates: Candidates, blocks: [Block]) {
@@ -70,10 +70,10 @@ proof fn blocks_match_the_transcript(candidates: Candidates, blocks: [Block]) {
   spec rules = candidates.rules
   spec transcript = candidates.transcript
   claim beads(blocks) == survivors(rules, transcript).map(number => lies_about(transcript, number))
-  claim every lies in 0..=max_lies {
-    count_in(blocks, lies) == weights.count_kind(rules, transcript, lies)
+  claim every kind in 0..=max_lies {
+    count_in(blocks, kind) == weights.count_kind(rules, transcript, kind)
   } by {
-    beads_are_counted(blocks, lies)
+    beads_are_counted(blocks, kind)
   }
 
   runs_list_the_survivors(candidates)
@@ -113,7 +113,7 @@ proof fn sides_match_the_question(
   cuts: [Int],
   transcript: [Answer],
   question: Question,
-  lies: Int,
+  kind: Int,
 ) {
   require row.size == numbers.size, every number in numbers { 1 <= number <= max_top }
   require every rank, number in numbers {
@@ -122,14 +122,14 @@ proof fn sides_match_the_question(
   }
 
   decreases numbers.size
-  claim count_on(row, cuts, 1, lies)
-    == numbers.count(number => lies_about(transcript, number) == lies and question.has(number))
-  claim count_on(row, cuts, 0, lies) + count_on(row, cuts, 1, lies)
-    == numbers.count(number => lies_about(transcript, number) == lies)
+  claim count_on(row, cuts, 1, kind)
+    == numbers.count(number => lies_about(transcript, number) == kind and question.has(number))
+  claim count_on(row, cuts, 0, kind) + count_on(row, cuts, 1, kind)
+    == numbers.count(number => lies_about(transcript, number) == kind)
 
   if numbers.size > 0 {
     rank = numbers.size - 1
-    sides_match_the_question(numbers[..rank], row[..rank], cuts, transcript, question, lies)
+    sides_match_the_question(numbers[..rank], row[..rank], cuts, transcript, question, kind)
   }
 }
 
@@ -156,11 +156,11 @@ proof fn question_holds_a_side(
 
   require beads(blocks) == kinds_in(candidates.runs), follows(question, cuts, rules, transcript)
 
-  claim every lies in 0..=max_lies {
-    census_after(rules, transcript)[lies] == count_in(blocks, lies)
-      and share_in(rules, transcript, question)[lies] == count_on(beads(blocks), cuts, 1, lies)
-      and count_on(beads(blocks), cuts, 0, lies) + count_on(beads(blocks), cuts, 1, lies)
-        == count_in(blocks, lies)
+  claim every kind in 0..=max_lies {
+    census_after(rules, transcript)[kind] == count_in(blocks, kind)
+      and share_in(rules, transcript, question)[kind] == count_on(beads(blocks), cuts, 1, kind)
+      and count_on(beads(blocks), cuts, 0, kind) + count_on(beads(blocks), cuts, 1, kind)
+        == count_in(blocks, kind)
   } by {
     blocks_match_the_transcript(candidates, blocks)
     sides_match_the_question(
@@ -169,7 +169,7 @@ proof fn question_holds_a_side(
       cuts,
       transcript,
       question,
-      lies,
+      kind,
     )
   }
 }

@@ -93,8 +93,8 @@ proof fn last_block_is_the_last_stretch(blocks: [Block]) {
 
 spec fn row_after(row: [Int], cuts: [Int], is_yes: Bool, allowed: Lies) -> [Int] {
   last = row.last() else return []
-  lies = last + Int((side_of(cuts, row.size - 1) == 1) != is_yes)
-  row_after(row[..row.size - 1], cuts, is_yes, allowed) + if lies <= allowed { [lies] } else { [] }
+  kind = last + Int((side_of(cuts, row.size - 1) == 1) != is_yes)
+  row_after(row[..row.size - 1], cuts, is_yes, allowed) + if kind <= allowed { [kind] } else { [] }
 }
 
 proof fn cuts_decide_the_next_row(now: Candidates, cuts: [Int], answer: Answer, next: Candidates) {

@@ -181,21 +181,21 @@ proof fn answer_moves_the_census(rules: Rules, transcript: [Answer], answer: Ans
   prove count_kind(rules, transcript, -1) == 0
 }
 
-proof fn answer_moves_a_kind(rules: Rules, transcript: [Answer], answer: Answer, lies: Int) {
-  require 0 <= lies <= max_lies
+proof fn answer_moves_a_kind(rules: Rules, transcript: [Answer], answer: Answer, kind: Int) {
+  require 0 <= kind <= max_lies
 
-  spec stay = count_inside(rules, transcript, answer.question, lies)
-  spec come = count_inside(rules, transcript, answer.question, lies - 1)
-  claim count_kind(rules, transcript + [answer], lies)
-    == if lies > rules.lies_allowed {
+  spec stay = count_inside(rules, transcript, answer.question, kind)
+  spec come = count_inside(rules, transcript, answer.question, kind - 1)
+  claim count_kind(rules, transcript + [answer], kind)
+    == if kind > rules.lies_allowed {
       0
     } else if answer.is_yes {
-      stay + count_kind(rules, transcript, lies - 1) - come
+      stay + count_kind(rules, transcript, kind - 1) - come
     } else {
-      count_kind(rules, transcript, lies) - stay + come
+      count_kind(rules, transcript, kind) - stay + come
     }
 
-  answer_moves_numbers(range_list(1, rules.top + 1), transcript, answer, rules.lies_allowed, lies)
+  answer_moves_numbers(range_list(1, rules.top + 1), transcript, answer, rules.lies_allowed, kind)
   unfold survivors(rules, transcript)
   unfold survivors(rules, transcript + [answer])
 }
@@ -205,29 +205,29 @@ proof fn answer_moves_numbers(
   transcript: [Answer],
   answer: Answer,
   allowed: Lies,
-  lies: Int,
+  kind: Int,
 ) {
-  require 0 <= lies <= max_lies, every number in numbers { 1 <= number <= max_top }
+  require 0 <= kind <= max_lies, every number in numbers { 1 <= number <= max_top }
   decreases numbers.size
 
   spec before = numbers.filter(number => lies_about(transcript, number) <= allowed)
   spec after = numbers.filter(number => lies_about(transcript + [answer], number) <= allowed)
   spec stay =
-    before.count(number => lies_about(transcript, number) == lies and answer.question.has(number))
+    before.count(number => lies_about(transcript, number) == kind and answer.question.has(number))
   spec come = before.count(
-    number => lies_about(transcript, number) == lies - 1 and answer.question.has(number)
+    number => lies_about(transcript, number) == kind - 1 and answer.question.has(number)
   )
-  claim after.count(number => lies_about(transcript + [answer], number) == lies)
-    == if lies > allowed {
+  claim after.count(number => lies_about(transcript + [answer], number) == kind)
+    == if kind > allowed {
       0
     } else if answer.is_yes {
-      stay + before.count(number => lies_about(transcript, number) == lies - 1) - come
+      stay + before.count(number => lies_about(transcript, number) == kind - 1) - come
     } else {
-      before.count(number => lies_about(transcript, number) == lies) - stay + come
+      before.count(number => lies_about(transcript, number) == kind) - stay + come
     }
 
   if numbers.last() is some(number) {
-    answer_moves_numbers(numbers[..numbers.size - 1], transcript, answer, allowed, lies)
+    answer_moves_numbers(numbers[..numbers.size - 1], transcript, answer, allowed, kind)
     prove lies_about(transcript + [answer], number)
       == lies_about(transcript, number) + Int(answer.question.has(number) != answer.is_yes)
   }
@@ -361,7 +361,7 @@ spec fn weight_of(state: State) -> Int {
 }
 
 proof fn weights_differ_by_the_gap(state: State, inside: Census) {
-  require goes_on(state), every lies in 0..=max_lies { 0 <= inside[lies] <= state.census[lies] }
+  require goes_on(state), every kind in 0..=max_lies { 0 <= inside[kind] <= state.census[kind] }
 
   spec yes = weight_of(successor(state, inside))
   spec no = weight_of(successor(state, rest_of(state.census, inside)))
