@@ -1,5 +1,5 @@
+import ./question { Number, max_top }
 import ./rules { all_rules }
-import ./weights { Census }
 
 type Turn = Int where 0 <= it < 33
 type LyingTurns = List<Turn> where it.size <= 3
@@ -32,34 +32,6 @@ test "the numbers at the edges, with lies first, last or not at all" {
   check_game(Rules {}, secret, [0, 1, 2])
   check_game(Rules {}, secret, [25, 26, 27])
   check_game(Rules {}, secret, [30, 31, 32])
-}
-
-// Counts the survivors in a range by kind, without the blocks or ranks that the game uses.
-fn census_within(runs: [Run], ranges: [Range]) -> Census {
-  var census = [0; 4]
-  for run in runs {
-    for range in ranges {
-      overlap = min(range.last, run.range.last) - max(range.first, run.range.first) + 1
-      census[run.contradictions] += max(overlap, 0)
-    }
-  }
-
-  census
-}
-
-// This is what the tests of the weights take for granted.
-test "whatever is answered, each question holds the even share or the rest" (answers: u64) {
-  rules = each(all_rules)
-  _ = play(rules, (question, candidates) => {
-    asked = candidates.transcript.size
-    census = census_within(candidates.runs, [Range { first: 1, last: max_top }])
-    inside = census_within(candidates.runs, question.ranges)
-    share = weights.even_share(census, rules.promise() - asked, rules.lies_allowed)
-    expect inside == share or [0, 1, 2, 3].all(lies => inside[lies] + share[lies] == census[lies])
-    expect 1 <= question.ranges.size <= 3
-    expect question.ranges.all(range => range.last <= rules.top)
-    (answers >> asked) & 1 == 1
-  })
 }
 
 test "all of the numbers agree with the runs at every turn" {

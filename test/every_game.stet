@@ -8,9 +8,9 @@
 //
 // The limits of three ranges and 21 blocks rest on this walk. Its other checks back up the proofs.
 import /src/candidates { Candidates, Run }
-import /src/game
 import /src/necklace
 import /src/question { Question }
+import /src/question_builder
 import /src/rules { all_rules }
 import /src/transcript { Answer }
 import /src/weights { Census }
@@ -24,7 +24,7 @@ fn Walk.visit(edit self, candidates: Candidates) {
   rules = candidates.rules
   if asked >= rules.promise() { panic("{asked} questions weren't enough") }
 
-  blocks = game.blocks_of(candidates.runs)
+  blocks = question_builder.blocks_of(candidates.runs)
   var position = blocks.map(block => u32(4 * block.size + block.contradictions))
   position.push(u32(asked))
   if not @seen.add(position) { return }
@@ -32,7 +32,7 @@ fn Walk.visit(edit self, candidates: Candidates) {
   // The search for cuts recurses once for each block, so this bounds its stack.
   if blocks.size > 21 { panic("a position has {blocks.size} blocks") }
 
-  question = game.next_question(candidates)
+  question = question_builder.next_question(candidates)
   if not (1 <= question.ranges.size <= 3) { panic("a question has {question.ranges.size} ranges") }
   @questions_by_ranges[question.ranges.size] += 1
 

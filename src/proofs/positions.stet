@@ -1,6 +1,6 @@
 // Why games that have the same rules, and the same blocks on the same turn, go on alike.
 // test/every_game.stet relies on this when it lets one game stand for all of them.
-part of game
+part of question_builder
 
 // No two neighbors are of the same kind.
 pub spec fn are_joined(blocks: [Block]) -> Bool {

@@ -6,13 +6,13 @@
 // that none is more even and that neither answer leads off the list. It's proved that a list which
 // passes has the claims of a Course. Nothing here runs during a game.
 import ../question { Question, max_top }
+import ../question_builder { holds_even_share }
 import ../rules { Lies, Rules, all_rules, max_lies, max_questions }
 import ../transcript { Answer, lies_about, survivors }
 import ../weights {
   Census, Swings, census_after, choose, count_inside, count_kind, imbalance, share_in, splits_best,
   swings_for, ways,
 }
-import ../game { holds_even_share }
 
 data State { census: Census, questions_left: Int, allowed: Lies }
 

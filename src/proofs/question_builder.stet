@@ -1,6 +1,6 @@
 // Why a question holds the share that the weights chose. The runs, the blocks and the transcript
 // all describe one row of survivors, so a rank in that row means the same in each of them.
-part of game
+part of question_builder
 
 pub spec fn is_rising(numbers: [Int]) -> Bool {
   every j in 0..numbers.size {
