@@ -60,17 +60,17 @@ pub fn Banter.remark(edit self, candidates: Candidates) -> Text {
   rules = candidates.rules
   now = Banter { certain_lies: candidates.certain_lies(), standing: candidates.survivor_count() }
   before = replace(edit self, now)
-  if now.certain_lies > before.certain_lies {
-    return "\n{accusation(now.certain_lies, rules.lies_allowed)}\n"
+
+  // An accusation comes first. Of the milestones that one answer passed, only the last counts.
+  words = if now.certain_lies > before.certain_lies {
+    some(accusation(now.certain_lies, rules.lies_allowed))
+  } else if last_passed(before.standing, now.standing, rules.top) is some(milestone) {
+    remark_at(milestone, has_lie_left: now.certain_lies < rules.lies_allowed)
+  } else {
+    none
   }
 
-  passed =
-    Milestone.all.last_where(milestone => now.standing <= milestone.standing < before.standing)
-
-  // She doesn't invite a lie when she knows that none is left.
-  if passed is some(:cornered) and now.certain_lies == rules.lies_allowed { return "" }
-  if passed is some(milestone) { return "\n{milestone.remark}\n" }
-  if now.standing < rules.top and before.standing == rules.top { "\n{first_blood}\n" } else { "" }
+  if words is some(remark) { "\n{remark}\n" } else { "" }
 }
 
 table accusation(certain_lies: Int, allowed: Lies) -> Str {
@@ -81,14 +81,30 @@ table accusation(certain_lies: Int, allowed: Lies) -> Str {
   _ | _ => "She smiles. Three lies are spent, traveler. Only the truth is left to you."
 }
 
-const first_blood = "Somewhere in the desert, the first numbers sink into the sand."
+// These are in the order that a game passes them.
+type Milestone = first_blood | thinning | crowd | village | handful | cornered
 
-table Milestone | standing: Int | remark: Str {
-  thinning      | 100_000       | "Nine in ten are dust. I have not yet had to move a paw."
-  crowd         | 10_000        | "A man from Thebes got this far. He was sure of himself too."
-  village       | 1000          | "The wind is dropping. I can hear your number breathing."
-  handful       | 100           | "So few. I could greet them all by name."
-  cornered      | 10            | "She leans closer. If you have a lie left, now would be the time."
+fn last_passed(before: Int, now: Int, top: Number) -> Milestone? {
+  Milestone.all.last_where(milestone => now <= standing_at(milestone, top) < before)
+}
+
+table standing_at(milestone: Milestone, top: Number) -> Int {
+  :first_blood | _ => top - 1
+  :thinning    | _ => 100_000
+  :crowd       | _ => 10_000
+  :village     | _ => 1000
+  :handful     | _ => 100
+  :cornered    | _ => 10
+}
+
+table remark_at(milestone: Milestone, has_lie_left: Bool) -> Str? {
+  :first_blood | _     => "Somewhere in the desert, the first numbers sink into the sand."
+  :thinning    | _     => "Nine in ten are dust. I have not yet had to move a paw."
+  :crowd       | _     => "A man from Thebes got this far. He was sure of himself too."
+  :village     | _     => "The wind is dropping. I can hear your number breathing."
+  :handful     | _     => "So few. I could greet them all by name."
+  :cornered    | true  => "She leans closer. If you have a lie left, now would be the time."
+  :cornered    | false => none  // She doesn't invite a lie when she knows that none is left.
 }
 
 pub fn ask(question: Question, candidates: Candidates) -> Text {

@@ -95,7 +95,8 @@ test "she remarks once on each lie that she's sure of, and on each milestone" {
     banter.remark(candidates)
   })
 
-  expect remarks == ["", "\n{accusation(1, 3)}\n", "", "", "\n{Milestone.village.remark}\n", ""]
+  village = "The wind is dropping. I can hear your number breathing."
+  expect remarks == ["", "\n{accusation(1, 3)}\n", "", "", "\n{village}\n", ""]
 }
 
 test "whatever is answered, her last word on lies is that they're all spent" (replies: [Bool; 33]) {
@@ -151,6 +152,7 @@ test "the first numbers sink below the top, which isn't a milestone itself" {
     banter.remark(candidates)
   })
 
+  first_blood = "Somewhere in the desert, the first numbers sink into the sand."
   expect remarks == ["", "\n{first_blood}\n", "", ""]
 }
 
