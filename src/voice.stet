@@ -107,34 +107,35 @@ table remark_at(milestone: Milestone, has_lie_left: Bool) -> Str? {
   :cornered    | false => none  // She doesn't invite a lie when she knows that none is left.
 }
 
+// A range as she words it: "7", "from 7 to 20" or "7 or more". A list leaves out the prefix.
+data Wording { prefix: Str = "", numbers: List<Text>, suffix: Str = "" }
+
+fn wordings(question: Question, top: Number) -> List<Wording> {
+  question.ranges.map(range => {
+    first = range.first.with_commas()
+    if range.is_open(top) { return Wording { numbers: [first], suffix: " or more" } }
+    if range.size() == 1 { return Wording { numbers: [first] } }
+    Wording { prefix: "from ", numbers: [first, range.last.with_commas()] }
+  })
+}
+
+fn Wording.in_sentence(self) -> Text { @prefix + @numbers.join(" to ") + @suffix }
+
+fn Wording.in_list(self, width: Int) -> Text {
+  @numbers.map(number => number.pad_start(width)).join(" to ") + @suffix
+}
+
 pub fn ask(question: Question, candidates: Candidates) -> Text {
   heading = "\nQuestion {candidates.transcript.size + 1}"
     + " ({candidates.survivor_count().with_commas()} numbers still stand)\n"
-  top = candidates.rules.top
-  if question.ranges is [range] { return "{heading}Is your number {range_text(range, top)}?\n" }
+  ranges = wordings(question, candidates.rules.top)
+  if ranges is [range] { return "{heading}Is your number {range.in_sentence()}?\n" }
 
   // The digits line up, so that they're easy to compare.
-  shown = question.ranges.map(range => if range.is_open(top) { range.first } else { range.last })
-  width = shown.map(number => number.with_commas().size).max() else 0
+  width = ranges.flat_map(range => range.numbers.map(number => number.size)).max() else 0
   var text = "{heading}Is your number any of these?\n"
-  for range in question.ranges {
-    text.add("    {range.first.with_commas().pad_start(width)}")
-    if range.is_open(top) {
-      text.add(" or more")
-    } else if range.size() > 1 {
-      text.add(" to {range.last.with_commas().pad_start(width)}")
-    }
-
-    text.add("\n")
-  }
-
+  for range in ranges { text.add("    {range.in_list(width)}\n") }
   text
-}
-
-fn range_text(range: Range, top: Number) -> Text {
-  if range.is_open(top) { return "{range.first.with_commas()} or more" }
-  if range.size() == 1 { return range.first.with_commas() }
-  "from {range.first.with_commas()} to {range.last.with_commas()}"
 }
 
 pub fn pronounce(verdict: Verdict) -> Text {
@@ -155,9 +156,9 @@ fn list_lies(verdict: Verdict, positions: [Int]) -> Text {
   var text = ""
   for at in positions {
     answer = verdict.transcript[at]
-    ranges = answer.question.ranges.map(range => range_text(range, verdict.rules.top)).join(", or ")
+    ranges = wordings(answer.question, verdict.rules.top).map(range => range.in_sentence())
     said = if answer.is_yes { "yes" } else { "no" }
-    text.add("\n  Question {at + 1}: is it {ranges}?\n  You said {said}.\n")
+    text.add("\n  Question {at + 1}: is it {ranges.join(", or ")}?\n  You said {said}.\n")
   }
 
   text
