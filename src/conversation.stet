@@ -16,21 +16,21 @@ fn read_line() -> List<u8>? {
   io.read_stdin_line(system.no_limit)
 }
 
-// Asks again until it understands, so that a typing mistake never counts as an answer.
+// She asks again until she understands, so that a typing mistake never counts as an answer.
 fn read_answer() -> Bool {
   claim if succeeds {
     last io.read_stdin_line returned some(line)
       and voice.parse_reply(line) == if result { :yes } else { :no }
   }
 
-  // It never passes over a reply that it understands.
+  // She never passes over a reply that she understands.
   claim before io.read_stdin_line(_) {
     every io.read_stdin_line(_) returned line {
       line is some(typed) and voice.parse_reply(typed) is none
     }
   }
 
-  // It gives up only at a q or at the end of the input, and never takes one for the other.
+  // She gives up only at a q or at the end of the input, and never takes one for the other.
   claim (fails Unfinished.walked_away)
     == (last io.read_stdin_line returned some(line) and voice.parse_reply(line) == :quit)
   claim (fails Unfinished.input_ended) == (last io.read_stdin_line returned none)
@@ -120,7 +120,7 @@ pub fn play_with_person(rules: Rules) {
     played == rules and io.write_stdout(voice.greeting(rules)) returned _
   }
 
-  // It gets to the verdict, unless the player leaves or the input or the output breaks.
+  // She gets to the verdict, unless the player leaves or the input or the output breaks.
   claim if succeeds {
     has_shown_verdict() or read_answer failed Unfinished.walked_away
   }

@@ -17,11 +17,11 @@ pub fn play<E>(rules: Rules, ask: fn(Question, Candidates) -> Bool fails E) -> V
   claim if succeeds { is_all_that_was_said(result.transcript) }
   claim before put_question(_, candidates, _) { is_all_that_was_said(candidates.transcript) }
 
-  // It plays the game that was chosen.
+  // She plays the game that was chosen.
   claim if succeeds { result.rules == rules }
   claim before put_question(_, candidates, _) { candidates.rules == rules }
 
-  // It asks while several numbers are left, and only what `next_question` chose.
+  // She asks while several numbers are left, and only what `next_question` chose.
   claim before put_question(question, candidates, _) {
     candidates.transcript.size < rules.promise()
       and survivors(rules, candidates.transcript).size > 1
@@ -51,14 +51,14 @@ pub fn play<E>(rules: Rules, ask: fn(Question, Candidates) -> Bool fails E) -> V
   // No game takes more than the owner's 33 questions, whatever the table of promises says.
   claim if succeeds { result.transcript.size <= 33 }
 
-  // It names the number of anyone who lied no more than the rules allow.
+  // She names the number of anyone who lied no more than the rules allow.
   claim if succeeds {
     every secret in 1..=rules.top {
       (lies_about(result.transcript, secret) <= rules.lies_allowed) == (secret == result.number)
     }
   }
 
-  // It points out all of that number's false answers, and no others.
+  // She points out all of that number's false answers, and no others.
   claim if succeeds {
     every at, answer in result.transcript {
       result.lie_positions.has(at) == answer.contradicts(result.number)

@@ -20,7 +20,7 @@ fn check_game(rules: Rules, secret: Int, lying_turns: [Int]) {
   expect turn <= rules.promise()
 }
 
-test "it names the number and the lies" (secret: Number, lying_turns: LyingTurns) {
+test "she names the number and the lies" (secret: Number, lying_turns: LyingTurns) {
   rules = each(all_rules)
   turns = lying_turns.first_items(rules.lies_allowed).map(turn => turn % rules.promise())
   check_game(rules, (secret - 1) % rules.top + 1, turns)

@@ -100,7 +100,7 @@ fn cuts_for(blocks: [Block], questions_left: QuestionsLeft, allowed: Lies) -> Li
   var cuts = necklace.fewest_cuts(blocks, weights.even_share(census, questions_left, allowed))
   spec inner_cuts = cuts
 
-  // Asking about the rest is as good as asking about the share. So it always asks about the second
+  // Asking about the rest is as good as asking about the share. So she always asks about the second
   // piece, the fourth and so on, which are never more than the others.
   proof kinds_fill_the_row(blocks)
   prove census.sum() == size_of(blocks)

@@ -1,4 +1,4 @@
-// All that the sphinx says to a player, and the replies that it understands.
+// All that the sphinx says to a player, and the replies that she understands.
 import ./candidates { Candidates }
 import ./game { Verdict }
 import ./numerals
@@ -50,7 +50,7 @@ pub const prompt = "> "
 pub const not_understood = "I am the one who speaks in riddles. Say y or n, or q to walk away.\n"
 pub const farewell = "\nGo, then. I have three thousand years to spare.\n"
 
-// What the sphinx knew at its last turn, so that it only remarks on what's new.
+// What the sphinx knew at her last turn, so that she only remarks on what's new.
 pub type Banter { certain_lies: Int = 0, standing: Int }
 
 pub fn Banter.new(rules: Rules) -> Banter { Banter { standing: rules.top } }
