@@ -4,10 +4,10 @@ test "there are 24 games, and the default is a million with three lies" {
 }
 
 // The ways to tell at most this many lies: the next answer is either true or one of them.
-fn ways(questions: Int, lies: Int) -> Int {
+pub fn count_ways(questions: Int, lies: Int) -> Int {
   if lies < 0 { return 0 }
   if questions == 0 or lies == 0 { return 1 }
-  ways(questions - 1, lies) + ways(questions - 1, lies - 1)
+  count_ways(questions - 1, lies) + count_ways(questions - 1, lies - 1)
 }
 
 type Solver { known: Map<([Int; 4], Int), Bool> = Map() }
@@ -19,7 +19,7 @@ fn Solver.can_find(edit self, left: [Int; 4], questions: Int) -> Bool {
   if left.sum() <= 1 { return true }
   if @known.get((left, questions)) is some(known) { return known }
 
-  weight = [0, 1, 2, 3].sum(lies => left[lies] * ways(questions, lies))
+  weight = [0, 1, 2, 3].sum(lies => left[lies] * count_ways(questions, lies))
   can = weight <= 1 << questions and @has_a_good_question(left, questions)
   @known[(left, questions)] = can
   can

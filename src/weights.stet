@@ -108,7 +108,6 @@ pub fn swings_for(questions_left: QuestionsLeft, allowed: Lies) -> Swings {
 // That isn't the best split of every census, but it is of all but two that a game can reach, as
 // proofs/strategy.stet shows.
 pub fn even_share(census: Census, questions_left: QuestionsLeft, allowed: Lies) -> Census {
-  require census.all(count => count >= 0)
   proved require every count in census { 0 <= count <= max_top }
   claim every kind in 0..=max_lies { 0 <= result[kind] <= census[kind] }
   claim result == chosen_share(census, questions_left, allowed)

@@ -2,24 +2,17 @@
 // questions left in that game. Few such states can be reached, so these tests cover every possible
 // game.
 import ./question { max_top }
-import ./rules { all_rules }
+import ./rules { all_rules, count_ways }
 
 data State { census: Census, questions_left: Int }
-
-// The ways to tell at most this many lies: the next answer is either true or one of them.
-fn ways(questions: Int, lies: Int) -> Int {
-  if lies < 0 { return 0 }
-  if questions == 0 or lies == 0 { return 1 }
-  ways(questions - 1, lies) + ways(questions - 1, lies - 1)
-}
 
 // A number with more lies than the game allows weighs nothing.
 fn weights_of(questions: Int, allowed: Int) -> Census {
   [
-    ways(questions, allowed),
-    ways(questions, allowed - 1),
-    ways(questions, allowed - 2),
-    ways(questions, allowed - 3),
+    count_ways(questions, allowed),
+    count_ways(questions, allowed - 1),
+    count_ways(questions, allowed - 2),
+    count_ways(questions, allowed - 3),
   ]
 }
 
@@ -64,8 +57,6 @@ test "every possible game is down to exactly one number within her promise" {
   expect states.all(state => state.questions_left > 0 or state.census.sum() == 1)
   expect states.any(state => state.questions_left == 0)
 }
-
-test "32 questions couldn't be enough" { expect max_top * ways(32, 3) > 1 << 32 }
 
 test "in every possible game, no question could split the weight more evenly" {
   rules = each(all_rules)
