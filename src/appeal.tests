@@ -52,13 +52,7 @@ test "an appeal for any other number is shown all that was false of it" (
   with_tool(() => {
     sphinx = start_command("")
     notes = play_to_verdict(sphinx, secret, []).notes
-    sphinx.type_text("{claimed}\n")
-    expect sphinx.wait_for_exit(1s) == 0
-    lies = count_false(notes, claimed)
-    expect lies > 3
-      and sphinx.stdout().ends_with(
-        "> \nThen you lied {lies} times, and the sphinx allows three:\n{false_notes(notes, claimed)}\nShe eats you.\n"
-      )
+    check_failed_appeal(sphinx, Rules {}, notes, claimed)
   })
 }
 

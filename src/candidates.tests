@@ -1,4 +1,5 @@
 import ./question { Question }
+import ./rules { all_rules }
 
 fn range(first: Int, last: Int) -> Range { Range { first, last } }
 
@@ -10,11 +11,15 @@ fn runs_of(candidates: Candidates) -> List<(Int, Int, Int)> {
   candidates.runs.map(run => (Int(run.range.first), Int(run.range.last), Int(run.contradictions)))
 }
 
-test "a number survives three contradictions, but not four" {
-  var candidates = Candidates.new(Rules {})
-  for _ in 0..3 { candidates.record(reply(true, 7, 7)) }
-  expect runs_of(candidates) == [(1, 6, 3), (7, 7, 0), (8, max_top, 3)]
-  expect candidates.sole_survivor() is none
+test "a number falls at one lie more than its game allows" {
+  rules = each(all_rules)
+  Rules { top, lies_allowed } = rules
+  var candidates = Candidates.new(rules)
+  for _ in 0..lies_allowed { candidates.record(reply(true, 7, 7)) }
+  expect candidates.survivor_count() == top and candidates.sole_survivor() is none
+  if lies_allowed > 0 {
+    expect runs_of(candidates) == [(1, 6, lies_allowed), (7, 7, 0), (8, top, lies_allowed)]
+  }
 
   candidates.record(reply(true, 7, 7))
   expect runs_of(candidates) == [(7, 7, 0)]
@@ -36,16 +41,6 @@ test "one run of two numbers has no sole survivor" {
 }
 
 type Edge = Int where 1 <= it <= 12
-
-test "a number falls at one lie more than its game allows" {
-  rules = Rules { top: 10, lies_allowed: each(0, 1, 2, 3) }
-  var candidates = Candidates.new(rules)
-  for _ in 0..rules.lies_allowed { candidates.record(reply(true, 7, 7)) }
-  expect candidates.survivor_count() == 10
-
-  candidates.record(reply(true, 7, 7))
-  expect candidates.sole_survivor() == 7
-}
 
 // The ranges may overlap or be out of order, which the sphinx's own never are.
 test "the runs agree with a count for each number" (replies: List<(List<(Edge, Edge)>, Bool)>) {

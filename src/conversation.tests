@@ -6,38 +6,32 @@ import ./player { Played, called_false, false_notes, play_to_verdict, start_game
 import ./question { Number }
 import ./rules { all_rules }
 
-test "she gives the rules before the first question" with scenarios {
-  with_tool(() => {
-    (rules, _) = run_command("", input: "q\n").stdout.cut_text("Question 1 ")
-    expect rules.contains(
-      each(
-        "from 1 to 1,000,000,",
-        "33 questions at most",
-        "lie to me three times",
-        "includes both of its ends",
-      )
-    )
-  })
+// She has named the secret and just the lies that were told, and is waiting for an appeal.
+fn check_verdict(screen: Str, rules: Rules, secret: Int, played: Played) {
+  Played { told, notes } = played
+  expect screen.contains("Your number is {secret.with_commas()}.\n")
+  expect called_false(screen) == told
+  expect screen.contains(
+    ["You never lied", "You lied once", "You lied twice", "You lied three times"][told.size]
+  )
+  expect screen.contains("kept one lie for the road")
+    == (told.size == 2 and rules.lies_allowed == 3)
+  expect screen.ends_with("{false_notes(notes, secret)}{voice.invite_appeal}> ")
 }
 
 type Turn = Int where 1 <= it <= 33
 type LyingTurns = List<Turn> where it.size <= 3
 
-test "a player who reads the screen is told their number and their lies" (
+test "with no options, a player may lie up to three times, and leave by pressing Enter" (
   secret: Number,
   lie_at: LyingTurns,
 ) with scenarios {
   with_tool(() => {
     sphinx = start_command("")
-    Played { told, notes } = play_to_verdict(sphinx, secret, lie_at.map(turn => Int(turn)))
+    played = play_to_verdict(sphinx, secret, lie_at.map(turn => Int(turn)))
     sphinx.type_text("\n")
     expect sphinx.wait_for_exit(1s) == 0
-    expect sphinx.stdout().contains("Your number is {secret.with_commas()}.\n")
-    expect called_false(sphinx.stdout()) == told
-    expect sphinx.stdout().contains(
-      ["You never lied", "You lied once", "You lied twice", "You lied three times"][told.size]
-    )
-    expect sphinx.stdout().ends_with("{false_notes(notes, secret)}{voice.invite_appeal}> ")
+    check_verdict(sphinx.stdout(), Rules {}, secret, played)
   })
 }
 
@@ -51,14 +45,9 @@ test "in each game, a player is told their number and their lies, and nothing un
       sphinx = start_game(rules)
       secret = (drawn - 1) % rules.top + 1
       turns = lie_at[..rules.lies_allowed].map(turn => (turn - 1) % rules.promise() + 1)
-      Played { told, notes } = play_to_verdict(sphinx, secret, turns, rules)
-      screen = sphinx.stdout()
-      expect screen.contains("Your number is {secret.with_commas()}.\n")
-      expect called_false(screen) == told
-      expect screen.contains("kept one lie for the road")
-        == (told.size == 2 and rules.lies_allowed == 3)
-      expect screen.ends_with("{false_notes(notes, secret)}{voice.invite_appeal}> ")
-      check_failed_appeal(sphinx, rules, notes, secret % rules.top + 1)
+      played = play_to_verdict(sphinx, secret, turns, rules)
+      check_verdict(sphinx.stdout(), rules, secret, played)
+      check_failed_appeal(sphinx, rules, played.notes, secret % rules.top + 1)
     }
   })
 }
@@ -68,10 +57,9 @@ test "a question with three ranges is shown whole, and listed whole if the answe
   with_tool(() => {
     sphinx = start_command("")
     secret = 337_955
-    Played { told, notes } = play_to_verdict(sphinx, secret, [21, 27, 30])
-    expect told.any(turn => notes[turn - 1].ranges.size == 3)
-    expect sphinx.stdout().contains("Your number is {secret.with_commas()}.\n")
-    expect sphinx.stdout().ends_with("{false_notes(notes, secret)}{voice.invite_appeal}> ")
+    played = play_to_verdict(sphinx, secret, [21, 27, 30])
+    expect played.told.any(turn => played.notes[turn - 1].ranges.size == 3)
+    check_verdict(sphinx.stdout(), Rules {}, secret, played)
   })
 }
 

@@ -21,14 +21,12 @@ fn lies_of(
   liar.lie_positions
 }
 
-test "the honest never lie, and the eager lie at once" {
-  expect lies_of(:honest, 5, [run_of(1, 99, 0)]).is_empty()
-  expect lies_of(:eager, 5, [run_of(1, 99, 0)]) == [0, 1, 2]
-}
+test "the honest never lie" { expect lies_of(:honest, 5, [run_of(1, 99, 0)]).is_empty() }
 
-test "an eager liar stops at the lies that the game allows" {
+test "an eager liar lies at once, and stops at the lies that the game allows" {
   rules = each(all_rules)
-  expect lies_of(:eager, 5, [run_of(1, 10, 0)], rules: rules) == [0, 1, 2][..rules.lies_allowed]
+  run = run_of(1, each(10, 99), 0)
+  expect lies_of(:eager, 5, [run], rules: rules) == [0, 1, 2][..rules.lies_allowed]
 }
 
 test "a random liar spreads all of its lies over the longest game" (seed: u32) {

@@ -1,25 +1,25 @@
 import ./question { Question, Range }
 import ./rules { all_rules, tops }
 
-test "the sphinx beats every tactic" {
-  outcomes = run(Rules {}, Tactic.all, 603, 1)
-  expect outcomes.map(outcome => outcome.tally.games) == [101, 101, 101, 100, 100, 100]
-  expect total(outcomes).won == 603 and total(outcomes).longest_game == 33
-  expect outcomes.all(outcome => (outcome.tally.lies_told == 0) == (outcome.tactic == :honest))
-}
-
 test "she beats every tactic in each game, within its promise and its lies" {
   rules = each(all_rules)
-  outcomes = run(rules, Tactic.all, 600, 1)
-  expect total(outcomes).won == 600 and total(outcomes).longest_game <= rules.promise()
-  expect outcomes.all(outcome => outcome.tally.lies_told <= 100 * rules.lies_allowed)
-  expect outcomes[Int(Tactic.eager)].tally.lies_told == 100 * rules.lies_allowed
+  outcomes = run(rules, Tactic.all, 603, 1)
+  expect outcomes.map(outcome => outcome.tally.games) == [101, 101, 101, 100, 100, 100]
+  expect total(outcomes).won == 603 and total(outcomes).longest_game <= rules.promise()
+  for outcome in outcomes {
+    Outcome { tactic, tally } = outcome
+    allowed = tally.games * rules.lies_allowed
+    expect tally.lies_told <= allowed
+    expect (tally.lies_told == 0) == (tactic == :honest or allowed == 0)
+    if tactic == :eager { expect tally.lies_told == allowed }
+  }
 }
 
 test "a seed gives the default game the results that it always has" {
   tallies = run(Rules {}, Tactic.all, 600, 1).map(outcome => outcome.tally)
   expect tallies.map(tally => tally.lies_told) == [0, 300, 275, 300, 300, 300]
   expect tallies.map(tally => tally.questions) == [2800, 3259, 3212, 3200, 3247, 3212]
+  expect tallies.map(tally => tally.longest_game).max() == 33
 }
 
 test "a seed gives each game the lies and the questions that it always has" {

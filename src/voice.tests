@@ -136,6 +136,7 @@ test "the greeting gives the game's top, promise and lies" {
       "18 questions at most. You may lie to me twice.\nIt will not",
     ),
     (Rules { top: 10_000 }, "25 questions at most. You may lie to me three times.\nIt will not"),
+    (Rules {}, "33 questions at most. You may lie to me three times.\nIt will not"),
   )
 
   expect greeting(rules).contains("from 1 to {rules.top.with_commas()}, traveler")
