@@ -404,7 +404,6 @@ proof fn other_is_no_more_even(
   state = state_after(rules, transcript)
   share = weights.chosen_share(state.census, state.questions_left, state.allowed)
   prove imbalance(rules, transcript, question) == gap(state, share[0], share[1], share[2], share[3])
-  unfold is_on_course(rules, transcript)
   if course.rows.find_where(row => row.state == state) is some(at) { row_is_most_even(at) }
 }
 
